@@ -1,0 +1,35 @@
+// Places and directions on the tent wall.
+
+pub const width = 29
+pub const height = 17
+
+pub type Column = Int where 0 <= it < width
+pub type Row = Int where 0 <= it < height  // Row 0 is at the top.
+pub data Point { x: Column, y: Row }
+
+// The cases run clockwise, which `turned` relies on.
+pub table Heading | dx: Int | dy: Int {
+  north           | 0       | -1
+  north_east      | 1       | -1
+  east            | 1       | 0
+  south_east      | 1       | 1
+  south           | 0       | 1
+  south_west      | -1      | 1
+  west            | -1      | 0
+  north_west      | -1      | -1
+}
+
+// An angle in eighths of a circle. A negative one is to the left.
+pub type Angle = Int where -4 <= it <= 4
+
+pub fn Heading.turned(self, angle: Angle) -> Heading {
+  Heading.all[(Int(self) + angle).floor_mod(8)]
+}
+
+// Returns none at the edge of the wall.
+pub fn Point.next(self, heading: Heading) -> Point? {
+  Point { x: try Column.of(@x + heading.dx), y: try Row.of(@y + heading.dy) }
+}
+
+// Where this point would be if the wall were turned upside down.
+pub fn Point.opposite(self) -> Point { Point { x: width - 1 - @x, y: height - 1 - @y } }
