@@ -1,0 +1,61 @@
+// The squares of the wall and the ice on them. Only this module can change a square.
+import ./grid { Heading, Point, height, width }
+
+pub type Side = player | computer
+
+// Ice is drawn along the way that it grew. A knot is where tips of one fern met each other.
+pub type Shape = line(Heading) | knot
+
+// A seam is a square that both ferns reached at once. It's frozen, but belongs to neither.
+pub type Square = bare | seam | ice(Side, Shape)
+
+// One tip's arrival at one square.
+pub data Touch { at: Point, heading: Heading }
+
+pub type Canvas { squares: [Square; width * height] }
+
+pub fn Canvas.new() -> Canvas { Canvas { squares: [:bare; width * height] } }
+
+fn index(point: Point) -> Int { point.y * width + point.x }
+
+pub fn Canvas.at(self, point: Point) -> Square { @squares[index(point)] }
+
+pub fn Canvas.coverage(self, side: Side) -> Int {
+  @squares.count(square => square is :ice(owner, _) and owner == side)
+}
+
+// Returns the square that a tip would grow into, or none if the edge or ice is in its way.
+pub fn Canvas.opening(self, from: Point, heading: Heading) -> Point? {
+  to = try from.next(heading)
+
+  // Without this, a tip could slip through a diagonal line of ice.
+  is_squeezed = to.x != from.x
+    and to.y != from.y
+    and @at(Point { x: to.x, y: from.y }) is not :bare
+    and @at(Point { x: from.x, y: to.y }) is not :bare
+  if @at(to) is :bare and not is_squeezed { to } else { none }
+}
+
+// Freezes all that the two ferns touch in one step.
+pub fn Canvas.freeze(edit self, player: [Touch], computer: [Touch]) {
+  for touch in player + computer {
+    if @at(touch.at) is :bare {
+      @squares[index(touch.at)] = settle(touch.at, player, computer)
+    }
+  }
+}
+
+// Decides what a bare square becomes.
+fn settle(point: Point, player: [Touch], computer: [Touch]) -> Square {
+  match (shape_at(point, player), shape_at(point, computer)) {
+    (some(_), some(_)) => :seam
+    (some(shape), none) => :ice(:player, shape)
+    (none, some(shape)) => :ice(:computer, shape)
+    (none, none) => :bare
+  }
+}
+
+fn shape_at(point: Point, touches: [Touch]) -> Shape? {
+  first = try touches.first_where(touch => touch.at == point)
+  if touches.count(touch => touch.at == point) == 1 { :line(first.heading) } else { :knot }
+}
