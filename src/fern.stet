@@ -1,0 +1,75 @@
+// One fern's living tips, and where its rules send them.
+import ./breath { Breath }
+import ./canvas { Canvas, Side, Touch }
+import ./grid { Heading, Point }
+import ./rules { Kind, Rulebook, Step }
+
+// A tip has no rule of its own. It looks up its kind's at every step, so an edit reaches it at
+// once.
+pub data Tip { at: Point, heading: Heading, kind: Kind, age: Int = 0 }
+
+pub data Fern { rules: Rulebook, tips: List<Tip> }
+
+// The wall as it is when a step begins. Every tip of both ferns plans against the same one.
+pub data Surroundings { canvas: read Canvas, breath: Breath, step: Step }
+
+// An attempt to grow: the squares that it touches, and the tip that lives on if it wins them all.
+pub data Shoot { touches: List<Touch>, tip: Tip? }
+
+pub fn Fern.shoots(self, around: Surroundings) -> List<Shoot> {
+  @tips.flat_map(tip => shoots_of(tip, @rules, around))
+}
+
+fn shoots_of(tip: Tip, book: Rulebook, around: Surroundings) -> List<Shoot> {
+  if around.is_warm(tip.at) { return [] }
+  rule = book.rule(tip.kind)
+  heading = tip.heading.turned(rule.bend(around.step))
+  lifetime = rule.lifetime(tip.kind)
+  lead = advance(Tip { ..tip, heading }, rule.pace(around.step), lifetime, around)
+
+  var shoots: List<Shoot> = [lead]
+  if rule.is_forking(around.step) {
+    for angle in rule.fork.angles {
+      shoots.push(branch(tip.at, heading.turned(angle), rule.child(tip.kind), around))
+    }
+  }
+
+  shoots
+}
+
+fn advance(tip: Tip, pace: Int, lifetime: Int?, around: Surroundings) -> Shoot {
+  if pace == 0 { return Shoot { touches: [], tip } }
+  var touches = List<Touch>(), at = tip.at
+  for _ in 0..pace {
+    at = around.opening(at, tip.heading) else return Shoot { touches, tip: none }
+    touches.push(Touch { at, heading: tip.heading })
+  }
+
+  age = tip.age + 1
+  is_spent = lifetime is some(limit) and age >= limit
+  Shoot { touches, tip: if is_spent { none } else { Tip { ..tip, at, age } } }
+}
+
+// A fork begins as one square. Its tip follows its own kind's rule from the next step.
+fn branch(from: Point, heading: Heading, child: Kind?, around: Surroundings) -> Shoot {
+  at = around.opening(from, heading) else return Shoot { touches: [], tip: none }
+  tip = child.map(kind => Tip { at, heading, kind, age: 1 })
+  Shoot { touches: [Touch { at, heading }], tip }
+}
+
+fn Surroundings.is_warm(self, point: Point) -> Bool { @breath.warms(point, @step) }
+
+fn Surroundings.opening(self, from: Point, heading: Heading) -> Point? {
+  to = try @canvas.opening(from, heading)
+  if @is_warm(to) { none } else { to }
+}
+
+pub fn touches(shoots: [Shoot]) -> List<Touch> { shoots.flat_map(shoot => shoot.touches) }
+
+// Returns the tips that met no other tip, given the canvas once the step has frozen.
+pub fn survivors(shoots: [Shoot], side: Side, frozen: Canvas) -> List<Tip> {
+  shoots.filter_map(shoot => {
+    is_alone = shoot.touches.all(touch => frozen.at(touch.at) == :ice(side, :line(touch.heading)))
+    if is_alone { shoot.tip } else { none }
+  })
+}

@@ -1,0 +1,74 @@
+// All that both players can see: the ice, the breath, and each fern's tips and rules.
+import ./breath { Breath }
+import ./canvas { Canvas, Side, Touch }
+import ./fern { Fern, Surroundings, Tip }
+import ./grid { Heading, Point, Row }
+import ./rules { Edit, Rulebook, Step, steps_per_night }
+
+pub type Wall {
+  pub readonly canvas: Canvas,
+  pub readonly breath: Breath,
+  pub readonly step: Step = 0,
+  player: Fern,
+  computer: Fern,
+}
+
+// The player's fern starts on the left edge, and the computer's opposite it.
+pub fn Wall.new(root_row: Row, warmth: Breath) -> Wall {
+  left = Point { x: 0, y: root_row }
+  right = left.opposite()
+  var roots = Canvas()
+  roots.freeze([Touch { at: left, heading: :east }], [Touch { at: right, heading: :west }])
+  Wall {
+    canvas: roots,
+    breath: warmth,
+    player: seedling(left, :east),
+    computer: seedling(right, :west),
+  }
+}
+
+fn seedling(at: Point, heading: Heading) -> Fern {
+  Fern { rules: Rulebook(), tips: [Tip { at, heading, kind: :stem }] }
+}
+
+pub fn Wall.fern(self, side: Side) -> read Fern {
+  match side {
+    :player => @player
+    :computer => @computer
+  }
+}
+
+pub fn Wall.is_sunrise(self) -> Bool { @step == steps_per_night }
+
+// The side with more ice, or none if they're level.
+pub fn Wall.leader(self) -> Side? {
+  lead = @canvas.coverage(:player) - @canvas.coverage(:computer)
+  if lead > 0 { :player } else if lead < 0 { :computer } else { none }
+}
+
+pub fn Wall.apply(edit self, side: Side, change: Edit) {
+  match side {
+    :player => @player.rules.apply(change, @step)
+    :computer => @computer.rules.apply(change, @step)
+  }
+}
+
+// Grows both ferns by one step. Nothing freezes until every tip has chosen its squares.
+pub fn Wall.grow(edit self) {
+  require not @is_sunrise()
+
+  around = Surroundings { canvas: @canvas, breath: @breath, step: @step }
+  (ours, theirs) = (@player.shoots(around), @computer.shoots(around))
+  @canvas.freeze(fern.touches(ours), fern.touches(theirs))
+  @player.tips = fern.survivors(ours, :player, @canvas)
+  @computer.tips = fern.survivors(theirs, :computer, @canvas)
+  @step += 1
+}
+
+// Grows for this many steps, or until sunrise if that comes first.
+pub fn Wall.grow_for(edit self, steps: Int) {
+  for _ in 0..steps {
+    if @is_sunrise() { return }
+    @grow()
+  }
+}

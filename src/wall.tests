@@ -1,0 +1,103 @@
+import ./rules { Card, Kind }
+
+fn point(x: grid.Column, y: Row) -> Point { Point { x, y } }
+
+fn tip(kind: Kind, x: grid.Column, y: Row, heading: Heading) -> Tip {
+  Tip { at: point(x, y), heading, kind }
+}
+
+fn footing(tips: [Tip]) -> List<Touch> {
+  tips.map(one => Touch { at: one.at, heading: one.heading })
+}
+
+// A wall at dusk with just these tips. The breath is around (20, 3) and (8, 13).
+fn wall_with(ours: [Tip], theirs: [Tip] = []) -> Wall {
+  var ice = Canvas()
+  ice.freeze(footing(ours), footing(theirs))
+  Wall {
+    canvas: ice,
+    breath: Breath { center: point(20, 3) },
+    player: Fern { rules: Rulebook(), tips: ours },
+    computer: Fern { rules: Rulebook(), tips: theirs },
+  }
+}
+
+fn Wall.play(edit self, card: Card, kind: Kind) {
+  @apply(:player, Edit { card, kind })
+  @grow()
+}
+
+fn Wall.places(self, side: Side) -> List<Point> { @fern(side).tips.map(one => one.at) }
+
+test "every tip of the edited kind obeys at once, and no other tip does" {
+  var wall = wall_with(
+    [tip(:frond, 1, 2, :east), tip(:frond, 1, 5, :east), tip(:stem, 1, 8, :east)],
+    [tip(:frond, 15, 8, :west)],
+  )
+  wall.play(:turn(:curl_left), :frond)
+  expect wall.places(:player) == [point(2, 1), point(2, 4), point(2, 8)]
+  expect wall.places(:computer) == [point(14, 8)]
+}
+
+test "ferns that meet head on leave a seam, and both tips die" {
+  var wall = wall_with([tip(:stem, 4, 8, :east)], [tip(:stem, 6, 8, :west)])
+  wall.grow()
+  expect wall.canvas.at(point(5, 8)) == :seam
+  expect wall.places(:player) == [] and wall.places(:computer) == []
+  expect wall.leader() is none
+}
+
+test "a dash contests its second square at the same moment as its first" {
+  var wall = wall_with([tip(:stem, 3, 8, :east)], [tip(:stem, 6, 8, :west)])
+  wall.play(:grow(:dash), :stem)
+  expect wall.canvas.at(point(4, 8)) is :ice(:player, _)
+  expect wall.canvas.at(point(5, 8)) == :seam
+  expect wall.leader() == :player
+}
+
+test "a dash doesn't jump over ice" {
+  var wall = wall_with([tip(:stem, 3, 8, :east)], [tip(:stem, 4, 8, :north)])
+  wall.play(:grow(:dash), :stem)
+  expect wall.canvas.at(point(5, 8)) == :bare
+  expect wall.places(:player) == []
+  expect wall.leader() == :computer
+}
+
+test "tips of one fern that meet leave a knot, and both die" {
+  var wall = wall_with([tip(:stem, 4, 8, :east), tip(:frond, 5, 7, :south)])
+  wall.grow()
+  expect wall.canvas.at(point(5, 8)) == :ice(:player, :knot)
+  expect wall.places(:player) == []
+}
+
+test "a tip that grows into breath dies, and leaves no ice there" {
+  var wall = wall_with([tip(:stem, 18, 3, :east)])
+  wall.grow()
+  expect wall.canvas.at(point(19, 3)) == :bare
+  expect wall.places(:player) == []
+}
+
+test "breath that swells over a waiting tip kills it, but melts nothing" {
+  var wall = wall_with([tip(:stem, 19, 2, :west)])
+  wall.play(:grow(:pause), :stem)
+  expect wall.places(:player) == [point(19, 2)]
+  wall.grow()
+  expect wall.places(:player) == []
+  expect wall.canvas.coverage(:player) == 1
+}
+
+test "a needle is spent after three steps, or six if it's stretched" {
+  (growth, length) = each((rules.Growth.creep, 3), (rules.Growth.stretch, 6))
+  var wall = wall_with([tip(:needle, 0, 8, :east)])
+  wall.play(:grow(growth), :needle)
+  wall.grow_for(99)
+  expect wall.canvas.coverage(:player) == 1 + length
+  expect wall.is_sunrise()
+}
+
+test "a needle's forks are ice with no tip" {
+  var wall = wall_with([tip(:needle, 4, 8, :east)])
+  wall.play(:fork(:star), :needle)
+  expect wall.canvas.coverage(:player) == 6
+  expect wall.places(:player) == [point(5, 8)]
+}
