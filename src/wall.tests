@@ -1,3 +1,5 @@
+import random
+import ./model { Model }
 import ./rules { Card, Kind }
 
 fn point(x: grid.Column, y: Row) -> Point { Point { x, y } }
@@ -100,4 +102,76 @@ test "a needle's forks are ice with no tip" {
   wall.play(:fork(:star), :needle)
   expect wall.canvas.coverage(:player) == 6
   expect wall.places(:player) == [point(5, 8)]
+}
+
+// Both sides' edits for a whole night.
+type Night = [(Edit, Edit); steps_per_night]
+
+fn Wall.play_both(edit self, ours: Edit, theirs: Edit) {
+  @apply(:player, ours)
+  @apply(:computer, theirs)
+  @grow()
+}
+
+fn Wall.owners(self) -> Map<(Int, Int), Text> {
+  var owners = Map<(Int, Int), Text>()
+  for y in 0..grid.height {
+    for x in 0..grid.width {
+      match @canvas.at(point(x, y)) {
+        :bare => {}
+        :seam => owners[(x, y)] = "seam"
+        :ice(side, _) => owners[(x, y)] = side.name
+      }
+    }
+  }
+
+  owners
+}
+
+fn Wall.model_tips(self, side: Side) -> List<model.Tip> {
+  @fern(side).tips.map(one => model.Tip {
+    side,
+    at: (one.at.x, one.at.y),
+    way: (one.heading.dx, one.heading.dy),
+    kind: one.kind,
+    age: one.age,
+  })
+}
+
+test "a night matches the plain model at every step" (row: Row, center: Point, night: Night) {
+  var wall = Wall(row, Breath { center }), plain = Model(row, (center.x, center.y))
+  for (ours, theirs) in night {
+    wall.play_both(ours, theirs)
+    plain.play(:player, ours.card, ours.kind)
+    plain.play(:computer, theirs.card, theirs.kind)
+    plain.grow()
+
+    expect wall.owners() == plain.ice
+    expect wall.model_tips(:player) + wall.model_tips(:computer) == plain.tips
+  }
+
+  for side in Side.all {
+    expect wall.canvas.coverage(side) == plain.ice.count((_, owner) => owner == side.name)
+  }
+}
+
+test "the order of the tips makes no difference" (warmth: Breath, night: Night, seed: u32) {
+  var wall = Wall(8, warmth), shuffled = Wall(8, warmth), rng = random.new(seed)
+  for (ours, theirs) in night {
+    rng.shuffle(edit shuffled.player.tips)
+    rng.shuffle(edit shuffled.computer.tips)
+    wall.play_both(ours, theirs)
+    shuffled.play_both(ours, theirs)
+    expect wall.canvas == shuffled.canvas
+  }
+}
+
+test "swapping the players' edits swaps their coverage" (row: Row, warmth: Breath, night: Night) {
+  var wall = Wall(row, warmth), swapped = Wall(row, warmth)
+  for (ours, theirs) in night {
+    wall.play_both(ours, theirs)
+    swapped.play_both(theirs, ours)
+    expect wall.canvas.coverage(:player) == swapped.canvas.coverage(:computer)
+    expect wall.canvas.coverage(:computer) == swapped.canvas.coverage(:player)
+  }
 }
