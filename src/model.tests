@@ -35,7 +35,7 @@ pub fn Model.new(row: Int, mouth: (Int, Int)) -> Model {
 
   for side in Side.all {
     model.habits[(side, :stem)] = Habit { fork: :feather, fork_in: 1 }
-    model.habits[(side, :frond)] = Habit { fork: :feather, fork_in: 2 }
+    model.habits[(side, :frond)] = Habit { fork: :feather, fork_in: 3 }
     model.habits[(side, :needle)] = Habit {}
   }
 
@@ -65,10 +65,10 @@ pub fn Model.play(edit self, side: Side, card: Card, kind: Kind) {
 
 table pattern(fork: Fork) -> (List<Int>, Int) {
   :single  => ([], 1)
-  :feather => ([-1, 1], 3)
+  :feather => ([-1, 1], 4)
   :plume   => ([-1, 1], 2)
   :cross   => ([-2, 2], 3)
-  :star    => ([-2, -1, 1, 2], 4)
+  :star    => ([-2, -1, 1, 2], 5)
   :split   => ([-1, 1], 5)
 }
 

@@ -31,10 +31,10 @@ pub table Turn | angle: Angle | period: Int {
 
 pub table Fork | angles: [Angle] | period: Int {
   single       | []              | 1
-  feather      | [-1, 1]         | 3
+  feather      | [-1, 1]         | 4
   plume        | [-1, 1]         | 2
   cross        | [-2, 2]         | 3
-  star         | [-2, -1, 1, 2]  | 4
+  star         | [-2, -1, 1, 2]  | 5
   split        | [-1, 1]         | 5
 }
 
@@ -87,7 +87,7 @@ pub type Rulebook { rules: [Rule; 3] }
 // Left alone, these rules draw a plain fern.
 pub fn Rulebook.new() -> Rulebook {
   stem = Rule { fork: :feather, fork_from: 1 }
-  frond = Rule { fork: :feather, fork_from: 2 }
+  frond = Rule { fork: :feather, fork_from: 3 }
   Rulebook { rules: [stem, frond, Rule {}] }
 }
 

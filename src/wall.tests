@@ -104,6 +104,12 @@ test "a needle's forks are ice with no tip" {
   expect wall.places(:player) == [point(5, 8)]
 }
 
+test "a fern that's left alone doesn't cut off its own young fronds" {
+  var wall = wall_with([tip(:stem, 4, 6, :east)])
+  wall.grow_for(7)
+  expect wall.player.tips.count(one => one.kind is :frond) == 4
+}
+
 // Both sides' edits for a whole night.
 type Night = [(Edit, Edit); steps_per_night]
 
