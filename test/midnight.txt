@@ -1,0 +1,19 @@
++----------------------------------------------------------+
+:                                                          :
+:                  ~~~~~~                                  :
+:      │     F↗  ~~~~~~~~~~                                :
+:      │   /     ~~~~~~~~~~                                :
+:      │ /       ~~~~~~~~~~                  f↖    ║       :
+:      / ──────    ~~~~~~                      \\  ║       :
+:    /       F↗                                  \\║       :
+:────────────S→                              ══════\\      :
+:    \       F↘                              f↖      \\    :
+:      \ ──────                              s←════════════:
+:      │ \                                   f↙      //    :
+:      │   \                       ~~~~~~    ══════//      :
+:      │     F↘                  ~~~~~~~~~~      //║       :
+:                                ~~~~~~~~~~    //  ║       :
+:                                ~~~~~~~~~~  f↙    ║       :
+:                                  ~~~~~~                  :
+:                                                          :
++----------------------------------------------------------+
