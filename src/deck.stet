@@ -1,0 +1,37 @@
+// One player's cards.
+import random
+import ./rules { Card }
+
+pub const hand_size = 4
+
+pub type Hand = [Card; hand_size]
+pub type Slot = Int where 0 <= it < hand_size
+
+// Each card, and how many of it a deck has. There are enough to refill a hand all night.
+pub const contents: [(Card, Int)] = [
+  (:grow(:dash), 3),
+  (:grow(:stretch), 2),
+  (:grow(:pause), 1),
+  (:turn(:straight), 3),
+  (:turn(:curl_left), 2),
+  (:turn(:curl_right), 2),
+  (:fork(:feather), 1),
+  (:fork(:plume), 2),
+  (:fork(:cross), 2),
+  (:fork(:star), 1),
+  (:fork(:split), 3),
+]
+
+pub type Deck { pub readonly hand: Hand, pile: List<Card> }
+
+pub fn Deck.new(edit rng: random.Rng) -> Deck {
+  var cards = contents.flat_map(((card, copies)) => List.filled(copies, card))
+  rng.shuffle(edit cards)
+  Deck { hand: [cards[0], cards[1], cards[2], cards[3]], pile: cards[hand_size..] }
+}
+
+// Takes a card from the hand, and draws another into its place.
+pub fn Deck.play(edit self, slot: Slot) -> Card {
+  drawn = @pile.pop() else panic("a deck lasts all night")
+  replace(edit @hand[slot], drawn)
+}

@@ -1,0 +1,16 @@
+test "a deck lasts all night, and deals no card more often than it has it" (
+  seed: u32,
+  slots: [Slot; rules.steps_per_night],
+) {
+  var rng = random.new(seed)
+  var deck = Deck(edit rng), played = List<Card>()
+  for slot in slots {
+    before = deck.hand
+    played.push(deck.play(slot))
+    expect played.last() == before[slot]
+    for other in 0..hand_size { expect other == slot or deck.hand[other] == before[other] }
+  }
+
+  cards = played + deck.hand + deck.pile
+  for (card, copies) in contents { expect cards.count(one => one == card) == copies }
+}
