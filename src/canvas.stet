@@ -3,6 +3,10 @@ import ./grid { Heading, Point, height, width }
 
 pub type Side = player | computer
 
+pub fn Side.rival(self) -> Side {
+  if self is :player { :computer } else { :player }
+}
+
 // Ice is drawn along the way that it grew. A knot is where tips of one fern met each other.
 pub type Shape = line(Heading) | knot
 

@@ -1,11 +1,14 @@
 // One player's cards.
 import random
-import ./rules { Card }
+import ./rules { Card, Kind }
 
 pub const hand_size = 4
 
 pub type Hand = [Card; hand_size]
 pub type Slot = Int where 0 <= it < hand_size
+
+// A move names a place in the hand and not a card, so nobody can play a card that they don't hold.
+pub data Move { slot: Slot, kind: Kind }
 
 // Each card, and how many of it a deck has. There are enough to refill a hand all night.
 pub const contents: [(Card, Int)] = [

@@ -1,0 +1,60 @@
+// The computer's choice of edit. It's given only the wall and its own hand.
+import ./canvas { Side }
+import ./deck { Hand, Move, Slot, hand_size }
+import ./rules { Edit, Kind, steps_per_night }
+import ./wall { Wall }
+
+// It tries every run of `edits` cards from its hand, and judges the wall after `steps` steps.
+pub table Level | edits: Int | steps: Int {
+  drowsy        | 1          | 3
+  awake         | 2          | 4
+  sharp         | 3          | 7
+}
+
+// Roughly how many more squares a living tip will win in each step to come, in quarters.
+table promise(kind: Kind) -> Int {
+  :stem   => 3
+  :frond  => 1
+  :needle => 0
+}
+
+// It supposes that the other fern's rules stay as they are. Of equal moves, it takes the first.
+pub fn choose(tent: Wall, side: Side, hand: Hand, level: Level) -> Move {
+  require not tent.is_sunrise()
+
+  search = Search { side, hand, level }
+  moves(used: []).max_by(move => search.value(tent, move, used: [])) else panic("a hand has cards")
+}
+
+fn moves(used: [Slot]) -> List<Move> {
+  var found = List<Move>()
+  for slot in 0..hand_size {
+    if used.has(slot) { continue }
+    for kind in Kind.all { found.push(Move { slot, kind }) }
+  }
+
+  found
+}
+
+data Search { side: Side, hand: Hand, level: Level }
+
+// The best score that can follow from this move, when the `used` cards were played before it.
+fn Search.value(self, before: Wall, move: Move, used: [Slot]) -> Int {
+  var tent = copy before
+  tent.apply(@side, Edit { card: @hand[move.slot], kind: move.kind })
+  tent.grow()
+
+  played = used + [move.slot]
+  if played.size == @level.edits or tent.is_sunrise() {
+    tent.grow_for(@level.steps - played.size)
+    return prospects(tent, @side) - prospects(tent, @side.rival())
+  }
+
+  moves(played).map(next => @value(tent, next, played)).max() else panic("a search leaves a card")
+}
+
+// A guess at a side's coverage at sunrise, in quarters of a square. At sunrise it's exact.
+fn prospects(tent: Wall, side: Side) -> Int {
+  growth = tent.fern(side).tips.sum(tip => promise(tip.kind))
+  4 * tent.canvas.coverage(side) + growth * (steps_per_night - tent.step)
+}
