@@ -38,6 +38,8 @@ pub fn Wall.fern(self, side: Side) -> read Fern {
   }
 }
 
+pub fn Wall.is_alive(self, side: Side) -> Bool { not @fern(side).tips.is_empty() }
+
 pub fn Wall.is_sunrise(self) -> Bool { @step == steps_per_night }
 
 // The side with more ice, or none if they're level.

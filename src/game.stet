@@ -1,0 +1,55 @@
+// One night's duel: the wall, and the two decks that are hidden from each other.
+import random
+import ./breath { Breath }
+import ./computer { Level }
+import ./deck { Deck, Hand, Move }
+import ./grid { Point, height }
+import ./rules { Edit }
+import ./wall { Wall }
+
+pub type Game { pub readonly wall: Wall, level: Level, player_deck: Deck, computer_deck: Deck }
+
+// What each side played. A side whose fern has no living tips plays nothing.
+pub data Round { player: Edit?, computer: Edit? }
+
+// The stems start near the middle row, so that they'll meet, and the breath lies beside their way.
+pub fn Game.new(seed: Int, level: Level) -> Game {
+  var rng = random.new(seed)
+  root_row = height / 2 + rng.between(-2, 2)
+  offset = rng.between(3, 4) * if rng.chance(0.5) { 1 } else { -1 }
+  warmth = Breath { center: Point { x: rng.between(6, 11), y: root_row + offset } }
+  Game {
+    wall: Wall(root_row, warmth),
+    level,
+    player_deck: Deck(edit rng),
+    computer_deck: Deck(edit rng),
+  }
+}
+
+pub fn Game.player_hand(self) -> Hand { @player_deck.hand }
+
+// Both sides choose before either edit is made, and then both ferns grow.
+pub fn Game.play(edit self, move: Move?) -> Round {
+  require not @wall.is_sunrise()
+
+  reply = @computer_move()
+  round = Round {
+    player: spend(edit @player_deck, move),
+    computer: spend(edit @computer_deck, reply),
+  }
+
+  if round.player is some(change) { @wall.apply(:player, change) }
+  if round.computer is some(change) { @wall.apply(:computer, change) }
+  @wall.grow()
+  round
+}
+
+fn Game.computer_move(self) -> Move? {
+  if not @wall.is_alive(:computer) { return none }
+  computer.choose(@wall, :computer, @computer_deck.hand, @level)
+}
+
+fn spend(edit cards: Deck, move: Move?) -> Edit? {
+  chosen = try move
+  Edit { card: cards.play(chosen.slot), kind: chosen.kind }
+}
