@@ -1,12 +1,29 @@
 import cli
+import io
+import ./computer { Level }
+import ./game { Game }
+import ./screen
+import ./session { Session }
 
 // Frost on the Tent Wall: a growth duel between two ferns of frost.
-data Options {}
+data Options {
+  seed: Int?,             // deal the same wall and cards again
+  level: Level = :awake,  // how far ahead the computer looks
+}
 
-Options is cli.Cli
+Options is cli.Cli { level as "--level" }
 
 fn main() -> u8 {
-  _ = cli.read<Options>("frost") catch e { return cli.report(e) }
-  Console.print("FROST ON THE TENT WALL")
+  options = cli.read<Options>("frost") catch e { return cli.report(e) }
+  seed = options.seed else Random.below(1_000_000)  // This is short enough to type again.
+  var duel = Session(Game(seed, options.level)), input = io.stdin()
+  Console.print(screen.welcome(seed))
+  Console.print(duel.look())
+
+  while not duel.is_over() {
+    typed = input.read_line() catch e { return io.report(1, "frost: {e}") }
+    Console.print(if typed is some(line) { duel.answer(line.utf8_lossy()) } else { duel.quit() })
+  }
+
   0
 }

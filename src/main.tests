@@ -1,5 +1,7 @@
 // These tests run the real main on a simulated machine.
-import server/scenarios { run_command }
+import server/scenarios { becomes_true, run_command, start_command }
+import ./deck
+import ./picture
 
 fn with_program(scene: fn()) { scenarios.run(main, autostart: false, scene) }
 
@@ -7,5 +9,64 @@ test "the command line is checked" with scenarios {
   with_program(() => {
     expect run_command("--help").stdout.contains("usage")
     expect run_command("--thaw").exit_code == 2
+    expect run_command("--level asleep").exit_code == 2
+  })
+}
+
+test "a whole night ends with the true coverage and winner" (seed: u16, moves: [deck.Move; 16])
+    with scenarios {
+  var night = Game(seed, :drowsy)
+  for move in moves { _ = night.play(move) }
+  (ours, theirs) = (night.wall.canvas.coverage(:player), night.wall.canvas.coverage(:computer))
+  verdict = if ours > theirs {
+    "You win!"
+  } else if ours < theirs {
+    "computer wins."
+  } else {
+    "draw."
+  }
+
+  with_program(() => {
+    input = moves.map(move => "{move.slot + 1} {move.kind.name}\n").join("")
+    run = run_command("--seed {seed} --level drowsy", input: input)
+    expect run.exit_code == 0 and run.stderr == ""
+
+    ending = run.stdout.lines().last_items(23).map(line => "{line}")
+    expect ending[0] == "06:00. SUNRISE"
+    expect ending[1..20] == picture.draw(night.wall)
+    expect ending[20].starts_with("Your fern:       {ours} square")
+    expect ending[21].starts_with("The computer's:  {theirs} square")
+    expect ending[22].ends_with(verdict)
+  })
+}
+
+test "mistakes, help and looking cost no step" with scenarios {
+  with_program(() => {
+    noise = concat(["\n9 s\n1 x\nhelp\nlook\n", [0xff, '\n'], "1 s\r\n"])
+    noisy = run_command("--seed 1", input: noise).stdout
+    clean = run_command("--seed 1", input: "1 s").stdout
+    expect noisy.contains("Your cards are numbered 1 to 4.\n")
+    expect clean.contains("step 2 of 16")
+    expect noisy.cut_text("You play").1 == clean.cut_text("You play").1
+  })
+}
+
+test "quitting, or the end of the input, leaves with no result" with scenarios {
+  input = each("", "quit\n1 s\n")
+  with_program(() => {
+    run = run_command("", input: input)
+    expect run.exit_code == 0 and run.stdout.ends_with("\nYou leave the tent before sunrise.\n")
+    expect not run.stdout.contains("You play")
+  })
+}
+
+test "each line is answered before the next is typed" with scenarios {
+  with_program(() => {
+    program = start_command("--seed 1")
+    expect becomes_true(1s, () => program.stdout().contains("step 1 of 16"))
+    program.type_text("1 f\n")
+    expect becomes_true(1s, () => program.stdout().contains("step 2 of 16"))
+    program.close_input()
+    expect program.wait_for_exit(1s) == 0
   })
 }

@@ -1,0 +1,109 @@
+// The blocks of lines that the game prints. None of them ends with a newline.
+import ./canvas { Side }
+import ./deck { Hand }
+import ./game { Round }
+import ./grid { height, width }
+import ./picture
+import ./rules { Kind, steps_per_night }
+import ./wall { Wall }
+import ./wording
+
+const legend = """
+  Your ice: ── │ / \\ ┼   The computer's: ══ ║ // \\\\ ╬   Neither's: ><
+  Your tips: S→ F→ N→    The computer's: s← f← n←       Warm breath: ~~
+  """
+
+pub fn welcome(seed: Int) -> Text {
+  """
+    FROST ON THE TENT WALL (seed {seed})
+    Your fern grows from the left. Cover more of the wall than the computer's by
+    sunrise. Each card changes how all your stems, fronds or needles behave.
+    {legend}
+    """
+}
+
+pub fn help() -> Text {
+  """
+    In each step you play a card on one kind of your tips, the computer does the
+    same, and both ferns grow. The side with more ice after {steps_per_night} steps wins.
+
+    Stems (S) fork into fronds, and grow until something stops them.
+    Fronds (F) fork into needles, and last for 7 steps.
+    Needles (N) fork into single squares of ice, and last for 3 steps.
+    Each kind has one way to grow, one to turn and one to fork. A card replaces
+    one of the three, for the tips that are living and for those still to come.
+
+    A tip dies where it meets any ice, another tip, the edge or warm breath.
+    Breath swells and shrinks every 4 steps, and is drawn as the coming step will
+    find it. A square that both ferns reach at once goes to neither.
+
+    {legend}
+
+      2 stems       play your second card on your stems (or just 2s)
+      look          show the wall and your hand again
+      quit          leave the tent
+    """
+}
+
+pub fn turn(tent: Wall, hand: Hand) -> Text {
+  title = "{wording.clock(tent.step)}, step {tent.step + 1} of {steps_per_night}. {score(tent)}"
+  var lines: List<Text> = ["", title]
+  lines += picture.draw(tent)
+  lines.push(rule_row("", "Your tips", "The computer's"))
+  for kind in Kind.all {
+    lines.push(rule_row("{kind.name}s", habits(tent, :player, kind), habits(tent, :computer, kind)))
+  }
+
+  lines.push("Your hand")
+  for slot, card in hand {
+    lines.push("  {slot + 1}  {wording.card_name(card).pad_end(12)}{wording.card_effect(card)}")
+  }
+
+  lines.push("Play a card on a kind (\"2 stems\"), or type \"help\".")
+  lines.join("\n")
+}
+
+fn score(tent: Wall) -> Text {
+  "Ice: you {tent.canvas.coverage(:player)}, the computer {tent.canvas.coverage(:computer)}."
+}
+
+fn rule_row(label: Str, ours: Str, theirs: Str) -> Text {
+  "{label.pad_end(7)} {ours.pad_end(35)} {theirs}"
+}
+
+fn habits(tent: Wall, side: Side, kind: Kind) -> Text {
+  fern = tent.fern(side)
+  living = fern.tips.count(tip => tip.kind == kind)
+  "{living} {wording.summary(fern.rules.rule(kind), tent.step)}"
+}
+
+pub fn plays(round: Round) -> List<Text> {
+  var lines = List<Text>()
+  if round.player is some(change) { lines.push("You play {wording.edit_name(change)}.") }
+  if round.computer is some(change) {
+    lines.push("The computer plays {wording.edit_name(change)}.")
+  }
+
+  lines
+}
+
+pub fn sunrise(tent: Wall) -> Text {
+  var lines: List<Text> = ["", "{wording.clock(tent.step)}. SUNRISE"]
+  lines += picture.draw(tent)
+  lines.push("Your fern:       {coverage(tent, :player)}")
+  lines.push("The computer's:  {coverage(tent, :computer)}")
+  lines.push(verdict(tent.leader()))
+  lines.join("\n")
+}
+
+fn coverage(tent: Wall, side: Side) -> Text {
+  squares = tent.canvas.coverage(side)
+  percent = F64(100 * squares) / F64(width * height)
+  "{squares.with_noun("square", "squares")}, {percent.to_fixed(1)}% of the wall"
+}
+
+table verdict(winner: Side?) -> Str {
+  some(:player)   => "The first light falls on your fern. You win!"
+  some(:computer) => "The first light falls on the other fern. The computer wins."
+  none            => "The first light falls on both alike. It's a draw."
+}

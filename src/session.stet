@@ -1,0 +1,46 @@
+// The conversation with the player: a line comes in, and whole lines go out.
+import ./command
+import ./deck { Move }
+import ./game { Game }
+import ./screen
+
+pub type Session { night: Game, has_quit: Bool = false }
+
+pub fn Session.new(take night: Game) -> Session { Session { night } }
+
+pub fn Session.is_over(self) -> Bool { @has_quit or @night.wall.is_sunrise() }
+
+pub fn Session.look(self) -> Text {
+  tent = @night.wall
+  if tent.is_sunrise() { screen.sunrise(tent) } else { screen.turn(tent, @night.player_hand()) }
+}
+
+pub fn Session.answer(edit self, line: Str) -> Text {
+  require not @is_over()
+
+  request = command.parse(line) catch mistake { return mistake.advice }
+  match request {
+    :play(move) => @play(move)
+    :look => @look()
+    :help => screen.help()
+    :quit => @quit()
+  }
+}
+
+pub fn Session.quit(edit self) -> Text {
+  @has_quit = true
+  "You leave the tent before sunrise."
+}
+
+fn Session.play(edit self, move: Move) -> Text {
+  var lines = screen.plays(@night.play(move))
+
+  // No card can help a fern that has no tips, so the player isn't asked for any more.
+  if not @night.wall.is_alive(:player) and not @is_over() {
+    lines.push("Your last tip has died, and the night goes on without you.")
+    while not @is_over() { lines += screen.plays(@night.play(none)) }
+  }
+
+  lines.push(@look())
+  lines.join("\n")
+}
