@@ -2,7 +2,7 @@
 import ./deck { Move, Slot }
 import ./rules { Kind }
 
-pub type Command = play(Move) | look | help | quit
+pub type Command = play(Move) | preview(Move) | look | help | quit
 
 pub table Mistake | advice: Str {
   unknown         | "Type a card and a kind of tip, as in \"2 stems\", or type \"help\"."
@@ -12,6 +12,7 @@ pub table Mistake | advice: Str {
 
 pub fn parse(line: Str) -> Command {
   typed = line.trim().lower_ascii()
+  if typed.strip_prefix("try") is some(rest) { return :preview(parse_move(rest.trim())) }
   match typed {
     "look" | "l" => :look
     "help" | "h" | "?" => :help

@@ -1,11 +1,13 @@
 expect parse("2 stems") == :play(Move { slot: 1, kind: :stem })
 expect parse(" 4\tFrond ") == :play(Move { slot: 3, kind: :frond })
 expect parse("1n") == :play(Move { slot: 0, kind: :needle })
+expect parse("try 3 f") == :preview(Move { slot: 2, kind: :frond })
 expect parse("LOOK") == :look
 expect parse("?") == :help
 expect parse("q") == :quit
 
 expect parse("") fails :unknown
+expect parse("try") fails :unknown
 expect parse("-1 s") fails :unknown
 expect parse("0 s") fails :no_such_card
 expect parse("5 s") fails :no_such_card

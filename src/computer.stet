@@ -1,7 +1,7 @@
 // The computer's choice of edit. It's given only the wall and its own hand.
 import ./canvas { Side }
 import ./deck { Hand, Move, Slot, hand_size }
-import ./rules { Edit, Kind, steps_per_night }
+import ./rules { Kind, steps_per_night }
 import ./wall { Wall }
 
 // It tries every run of `edits` cards from its hand, and judges the wall after `steps` steps.
@@ -41,7 +41,7 @@ data Search { side: Side, hand: Hand, level: Level }
 // The best score that can follow from this move, when the `used` cards were played before it.
 fn Search.value(self, before: Wall, move: Move, used: [Slot]) -> Int {
   var tent = copy before
-  tent.apply(@side, Edit { card: @hand[move.slot], kind: move.kind })
+  tent.apply(@side, move.edit_from(@hand))
   tent.grow()
 
   played = used + [move.slot]

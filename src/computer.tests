@@ -2,6 +2,7 @@ import random
 import ./breath { Breath }
 import ./deck { Deck }
 import ./grid { Point }
+import ./rules { Edit }
 
 test "it finds an edit that only pays in the third step" {
   // There are no fronds until the second step, and they first obey their rule in the third.

@@ -1,6 +1,6 @@
 // One player's cards.
 import random
-import ./rules { Card, Kind }
+import ./rules { Card, Edit, Kind }
 
 pub const hand_size = 4
 
@@ -9,6 +9,8 @@ pub type Slot = Int where 0 <= it < hand_size
 
 // A move names a place in the hand and not a card, so nobody can play a card that they don't hold.
 pub data Move { slot: Slot, kind: Kind }
+
+pub fn Move.edit_from(self, hand: Hand) -> Edit { Edit { card: hand[@slot], kind: @kind } }
 
 // Each card, and how many of it a deck has. There are enough to refill a hand all night.
 pub const contents: [(Card, Int)] = [

@@ -4,9 +4,11 @@ import ./deck { Hand }
 import ./game { Round }
 import ./grid { height, width }
 import ./picture
-import ./rules { Kind, steps_per_night }
+import ./rules { Edit, Kind, steps_per_night }
 import ./wall { Wall }
 import ./wording
+
+const preview_steps = 4
 
 const legend = """
   Your ice: ── │ / \\ ┼   The computer's: ══ ║ // \\\\ ╬   Neither's: ><
@@ -40,6 +42,7 @@ pub fn help() -> Text {
     {legend}
 
       2 stems       play your second card on your stems (or just 2s)
+      try 2 stems   see where that would lead in {preview_steps} steps, without playing it
       look          show the wall and your hand again
       quit          leave the tent
     """
@@ -59,7 +62,19 @@ pub fn turn(tent: Wall, hand: Hand) -> Text {
     lines.push("  {slot + 1}  {wording.card_name(card).pad_end(12)}{wording.card_effect(card)}")
   }
 
-  lines.push("Play a card on a kind (\"2 stems\"), or type \"help\".")
+  lines.push("Play a card on a kind (\"2 stems\"), test it (\"try 2 stems\"), or type \"help\".")
+  lines.join("\n")
+}
+
+pub fn preview(tent: Wall, change: Edit) -> Text {
+  var future = copy tent
+  future.apply(:player, change)
+  future.grow_for(preview_steps)
+
+  premise = "If you played {wording.edit_name(change)}, and no other rule changed,"
+  var lines: List<Text> = ["", "{premise} then at {wording.clock(future.step)}:"]
+  lines += picture.draw(future)
+  lines.push("{score(future)} You haven't played yet.")
   lines.join("\n")
 }
 

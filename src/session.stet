@@ -21,6 +21,7 @@ pub fn Session.answer(edit self, line: Str) -> Text {
   request = command.parse(line) catch mistake { return mistake.advice }
   match request {
     :play(move) => @play(move)
+    :preview(move) => screen.preview(@night.wall, move.edit_from(@night.player_hand()))
     :look => @look()
     :help => screen.help()
     :quit => @quit()

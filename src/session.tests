@@ -21,3 +21,13 @@ test "a turn shows both plays, both ferns' rules and the player's hand" {
   expect reply.contains("\nstems   1 creep, plume in 1                 3 creep, split in 4\n")
   expect reply.contains("\n  1  split ")
 }
+
+test "trying a card looks ahead and plays nothing" {
+  var duel = Session(Game(7, :awake))
+  reply = duel.answer("try 1 s")
+  expect reply.contains("If you played plume on stems, and no other rule changed, then at 00:00:")
+
+  // A root, 4 squares of stem, two fronds of 4 and two of 2, and 2 needles on each frond.
+  expect reply.contains("Ice: you 25, the computer 15.")
+  expect duel.night == Game(7, :awake)
+}
