@@ -1,7 +1,9 @@
 import cli
 import io
+import terminal
 import ./computer { Level }
 import ./game { Game }
+import ./picture { Ink }
 import ./screen
 import ./session { Session }
 
@@ -13,10 +15,14 @@ data Options {
 
 Options is cli.Cli { level as "--level" }
 
+fn output_ink() -> Ink {
+  if terminal.palette(:output) is :plain | :no_color { :plain } else { :color }
+}
+
 fn main() -> u8 {
   options = cli.read<Options>("frost") catch e { return cli.report(e) }
   seed = options.seed else Random.below(1_000_000)  // This is short enough to type again.
-  var duel = Session(Game(seed, options.level)), input = io.stdin()
+  var duel = Session(Game(seed, options.level), output_ink()), input = io.stdin()
   Console.print(screen.welcome(seed))
   Console.print(duel.look())
 

@@ -1,7 +1,6 @@
 // These tests run the real main on a simulated machine.
 import server/scenarios { becomes_true, run_command, start_command }
 import ./deck
-import ./picture
 
 fn with_program(scene: fn()) { scenarios.run(main, autostart: false, scene) }
 
@@ -33,7 +32,7 @@ test "a whole night ends with the true coverage and winner" (seed: u16, moves: [
 
     ending = run.stdout.lines().last_items(23).map(line => "{line}")
     expect ending[0] == "06:00. SUNRISE"
-    expect ending[1..20] == picture.draw(night.wall)
+    expect ending[1..20] == picture.draw(night.wall, :plain)
     expect ending[20].starts_with("Your fern:       {ours} square")
     expect ending[21].starts_with("The computer's:  {theirs} square")
     expect ending[22].ends_with(verdict)

@@ -4,6 +4,19 @@ import ./fern { Tip }
 import ./grid { Heading, Point, height, width }
 import ./wall { Wall }
 
+pub type Ink = plain | color
+
+table Style | ansi_code: Int {
+  reversed  | 7
+  yellow    | 33
+  magenta   | 35
+  cyan      | 36
+}
+
+fn Ink.paint(self, text: Str, style: Style) -> Text {
+  if self is :color { "\u{1b}[{style.ansi_code}m{text}\u{1b}[0m" } else { text }
+}
+
 // The two ferns differ in their strokes, so that they can be told apart without color.
 table stroke(side: Side, shape: Shape) -> Str {
   :player   | :line(:north) or :line(:south)           => "│ "
@@ -35,23 +48,30 @@ fn tip_mark(side: Side, tip: Tip) -> Text {
 }
 
 // At sunrise only the ice is left to show.
-fn mark(tent: Wall, point: Point) -> Text {
+fn mark(tent: Wall, point: Point, ink: Ink) -> Text {
   is_night = not tent.is_sunrise()
   match tent.canvas.at(point) {
-    :bare => if is_night and tent.breath.warms(point, tent.step) { "~~" } else { "  " }
+    :bare if is_night and tent.breath.warms(point, tent.step) => ink.paint("~~", :yellow)
+    :bare => "  "
     :seam => "><"
     :ice(side, shape) => {
       living = tent.fern(side).tips.first_where(tip => tip.at == point)
-      if is_night and living is some(tip) { tip_mark(side, tip) } else { stroke(side, shape) }
+      drawn = if is_night and living is some(tip) {
+        ink.paint(tip_mark(side, tip), :reversed)
+      } else {
+        stroke(side, shape)
+      }
+
+      ink.paint(drawn, if side is :player { :cyan } else { :magenta })
     }
   }
 }
 
-pub fn draw(tent: Wall) -> List<Text> {
+pub fn draw(tent: Wall, ink: Ink) -> List<Text> {
   hem = "+{"-".repeat(2 * width)}+"
   var lines: List<Text> = [hem]
   for y in 0..height {
-    marks = List.filled_by(width, x => mark(tent, Point { x, y }))
+    marks = List.filled_by(width, x => mark(tent, Point { x, y }, ink))
     lines.push(":{marks.join("")}:")
   }
 

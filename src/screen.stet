@@ -3,7 +3,7 @@ import ./canvas { Side }
 import ./deck { Hand }
 import ./game { Round }
 import ./grid { height, width }
-import ./picture
+import ./picture { Ink }
 import ./rules { Edit, Kind, steps_per_night }
 import ./wall { Wall }
 import ./wording
@@ -48,10 +48,10 @@ pub fn help() -> Text {
     """
 }
 
-pub fn turn(tent: Wall, hand: Hand) -> Text {
+pub fn turn(tent: Wall, hand: Hand, ink: Ink) -> Text {
   title = "{wording.clock(tent.step)}, step {tent.step + 1} of {steps_per_night}. {score(tent)}"
   var lines: List<Text> = ["", title]
-  lines += picture.draw(tent)
+  lines += picture.draw(tent, ink)
   lines.push(rule_row("", "Your tips", "The computer's"))
   for kind in Kind.all {
     lines.push(rule_row("{kind.name}s", habits(tent, :player, kind), habits(tent, :computer, kind)))
@@ -66,14 +66,14 @@ pub fn turn(tent: Wall, hand: Hand) -> Text {
   lines.join("\n")
 }
 
-pub fn preview(tent: Wall, change: Edit) -> Text {
+pub fn preview(tent: Wall, change: Edit, ink: Ink) -> Text {
   var future = copy tent
   future.apply(:player, change)
   future.grow_for(preview_steps)
 
   premise = "If you played {wording.edit_name(change)}, and no other rule changed,"
   var lines: List<Text> = ["", "{premise} then at {wording.clock(future.step)}:"]
-  lines += picture.draw(future)
+  lines += picture.draw(future, ink)
   lines.push("{score(future)} You haven't played yet.")
   lines.join("\n")
 }
@@ -102,9 +102,9 @@ pub fn plays(round: Round) -> List<Text> {
   lines
 }
 
-pub fn sunrise(tent: Wall) -> Text {
+pub fn sunrise(tent: Wall, ink: Ink) -> Text {
   var lines: List<Text> = ["", "{wording.clock(tent.step)}. SUNRISE"]
-  lines += picture.draw(tent)
+  lines += picture.draw(tent, ink)
   lines.push("Your fern:       {coverage(tent, :player)}")
   lines.push("The computer's:  {coverage(tent, :computer)}")
   lines.push(verdict(tent.leader()))

@@ -2,17 +2,22 @@
 import ./command
 import ./deck { Move }
 import ./game { Game }
+import ./picture { Ink }
 import ./screen
 
-pub type Session { night: Game, has_quit: Bool = false }
+pub type Session { night: Game, ink: Ink, has_quit: Bool = false }
 
-pub fn Session.new(take night: Game) -> Session { Session { night } }
+pub fn Session.new(take night: Game, ink: Ink = :plain) -> Session { Session { night, ink } }
 
 pub fn Session.is_over(self) -> Bool { @has_quit or @night.wall.is_sunrise() }
 
 pub fn Session.look(self) -> Text {
   tent = @night.wall
-  if tent.is_sunrise() { screen.sunrise(tent) } else { screen.turn(tent, @night.player_hand()) }
+  if tent.is_sunrise() {
+    screen.sunrise(tent, @ink)
+  } else {
+    screen.turn(tent, @night.player_hand(), @ink)
+  }
 }
 
 pub fn Session.answer(edit self, line: Str) -> Text {
@@ -21,7 +26,7 @@ pub fn Session.answer(edit self, line: Str) -> Text {
   request = command.parse(line) catch mistake { return mistake.advice }
   match request {
     :play(move) => @play(move)
-    :preview(move) => screen.preview(@night.wall, move.edit_from(@night.player_hand()))
+    :preview(move) => screen.preview(@night.wall, move.edit_from(@night.player_hand()), @ink)
     :look => @look()
     :help => screen.help()
     :quit => @quit()

@@ -1,6 +1,23 @@
 #!/bin/sh
-# Tries the built program, $PROGRAM. It runs in an empty folder.
+# Plays the built program, $PROGRAM. It runs in an empty folder.
 set -eu
 
-"$PROGRAM" --help > out
-grep -q usage out
+for _ in 1 2 3 4; do printf '1 stems\ntry 2 f\n2 fronds\n3 needles\n4n\n'; done > moves
+
+# The deepest search reaches sunrise, and a seed repeats its night.
+"$PROGRAM" --seed 7 --level sharp < moves > first
+"$PROGRAM" --seed 7 --level sharp < moves > second
+cmp first second
+grep -q '^06:00. SUNRISE$' first
+tail -n 1 first | grep -q '^The first light falls'
+
+# Color is only for a terminal.
+if grep -q "$(printf '\033')" first; then
+  echo "escape codes were written to a file"
+  exit 1
+fi
+
+# A line of 10 MB is just one more mistake.
+{ head -c 10000000 /dev/zero | tr '\0' 7; echo; cat moves; } | "$PROGRAM" --seed 7 > long
+grep -q '^Your cards are numbered' long
+grep -q SUNRISE long
