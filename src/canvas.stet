@@ -17,6 +17,41 @@ pub type Square = bare | seam | ice(Side, Shape)
 pub data Touch { at: Point, heading: Heading }
 
 pub type Canvas { squares: [Square; width * height] }
+  claim every method { @keeps_ice_of(old self) }
+
+// Each square that was frozen in `earlier` is just as it was, whether it's ice or a seam.
+pub spec fn Canvas.keeps_ice_of(self, earlier: Canvas) -> Bool {
+  every point: Point {
+    earlier.at(point) is :bare or @at(point) == earlier.at(point)
+  }
+}
+
+// Each square that was bare in `earlier` has gone to the one fern that touched it, or to neither if
+// both did.
+pub spec fn Canvas.is_shared_out(
+  self,
+  earlier: Canvas,
+  player: [Touch],
+  computer: [Touch],
+) -> Bool {
+  every point: Point {
+    earlier.at(point) is not :bare
+      or is_fair(
+        @at(point),
+        player.any(one => one.at == point),
+        computer.any(one => one.at == point),
+      )
+  }
+}
+
+spec fn is_fair(square: Square, by_player: Bool, by_computer: Bool) -> Bool {
+  match square {
+    :bare => not by_player and not by_computer
+    :seam => by_player and by_computer
+    :ice(:player, _) => by_player and not by_computer
+    :ice(:computer, _) => by_computer and not by_player
+  }
+}
 
 pub fn Canvas.new() -> Canvas { Canvas { squares: [:bare; width * height] } }
 
@@ -42,7 +77,18 @@ pub fn Canvas.opening(self, from: Point, heading: Heading) -> Point? {
 
 // Freezes all that the two ferns touch in one step.
 pub fn Canvas.freeze(edit self, player: [Touch], computer: [Touch]) {
-  for touch in player + computer {
+  claim @is_shared_out(old self, player, computer)
+  claim every point: Point {
+    (old self).at(point) is not :bare or @at(point) == settle(point, player, computer)
+  }
+
+  touches = player + computer
+  for done, touch in touches {
+    invariant every point: Point {
+      is_settled = (old self).at(point) is :bare and touches[..done].any(one => one.at == point)
+      @at(point) == if is_settled { settle(point, player, computer) } else { (old self).at(point) }
+    }
+
     if @at(touch.at) is :bare {
       @squares[index(touch.at)] = settle(touch.at, player, computer)
     }
@@ -51,6 +97,8 @@ pub fn Canvas.freeze(edit self, player: [Touch], computer: [Touch]) {
 
 // Decides what a bare square becomes.
 fn settle(point: Point, player: [Touch], computer: [Touch]) -> Square {
+  claim is_fair(result, player.any(one => one.at == point), computer.any(one => one.at == point))
+
   match (shape_at(point, player), shape_at(point, computer)) {
     (some(_), some(_)) => :seam
     (some(shape), none) => :ice(:player, shape)

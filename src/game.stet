@@ -8,6 +8,7 @@ import ./rules { Edit }
 import ./wall { Wall }
 
 pub type Game { pub readonly wall: Wall, level: Level, player_deck: Deck, computer_deck: Deck }
+  claim every method { @wall.canvas.keeps_ice_of(old @wall.canvas) }
 
 // What each side played. A side whose fern has no living tips plays nothing.
 pub data Round { player: Edit?, computer: Edit? }

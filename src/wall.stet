@@ -1,7 +1,7 @@
 // All that both players can see: the ice, the breath, and each fern's tips and rules.
 import ./breath { Breath }
 import ./canvas { Canvas, Side, Touch }
-import ./fern { Fern, Surroundings, Tip }
+import ./fern { Fern, Shoot, Surroundings, Tip }
 import ./grid { Heading, Point, Row }
 import ./rules { Edit, Rulebook, Step, steps_per_night }
 
@@ -12,6 +12,7 @@ pub type Wall {
   player: Fern,
   computer: Fern,
 }
+  claim every method { @canvas.keeps_ice_of(old @canvas) }
 
 // The player's fern starts on the left edge, and the computer's opposite it.
 pub fn Wall.new(root_row: Row, warmth: Breath) -> Wall {
@@ -55,12 +56,20 @@ pub fn Wall.apply(edit self, side: Side, change: Edit) {
   }
 }
 
+fn Wall.shoots(self, side: Side) -> List<Shoot> {
+  @fern(side).shoots(Surroundings { canvas: @canvas, breath: @breath, step: @step })
+}
+
 // Grows both ferns by one step. Nothing freezes until every tip has chosen its squares.
 pub fn Wall.grow(edit self) {
   require not @is_sunrise()
+  claim @canvas.is_shared_out(
+    old @canvas,
+    fern.touches((old self).shoots(:player)),
+    fern.touches((old self).shoots(:computer)),
+  )
 
-  around = Surroundings { canvas: @canvas, breath: @breath, step: @step }
-  (ours, theirs) = (@player.shoots(around), @computer.shoots(around))
+  (ours, theirs) = (@shoots(:player), @shoots(:computer))
   @canvas.freeze(fern.touches(ours), fern.touches(theirs))
   @player.tips = fern.survivors(ours, :player, @canvas)
   @computer.tips = fern.survivors(theirs, :computer, @canvas)
