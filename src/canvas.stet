@@ -111,3 +111,16 @@ fn shape_at(point: Point, touches: [Touch]) -> Shape? {
   first = try touches.first_where(touch => touch.at == point)
   if touches.count(touch => touch.at == point) == 1 { :line(first.heading) } else { :knot }
 }
+
+// A square freezes the same way, whichever of a fern's tips comes first.
+pub proof fn order_is_ignored(
+  point: Point,
+  ours: [Touch],
+  theirs: [Touch],
+  our_shuffle: [Touch],
+  their_shuffle: [Touch],
+) {
+  require is_permutation(ours, our_shuffle), is_permutation(theirs, their_shuffle)
+
+  claim settle(point, ours, theirs) == settle(point, our_shuffle, their_shuffle)
+}

@@ -16,11 +16,23 @@ pub data Surroundings { canvas: read Canvas, breath: Breath, step: Step }
 // An attempt to grow: the squares that it touches, and the tip that lives on if it wins them all.
 pub data Shoot { touches: List<Touch>, tip: Tip? }
 
+// It touches only cold, bare squares, and its tip ends in the cold.
+pub spec fn Shoot.is_clear(self, around: Surroundings) -> Bool {
+  (every touch in @touches {
+    around.canvas.at(touch.at) is :bare and not around.is_warm(touch.at)
+  }) and not (@tip is some(tip) and around.is_warm(tip.at))
+}
+
 pub fn Fern.shoots(self, around: Surroundings) -> List<Shoot> {
+  claim every shoot in result { shoot.is_clear(around) }
+
   @tips.flat_map(tip => shoots_of(tip, @rules, around))
 }
 
 fn shoots_of(tip: Tip, book: Rulebook, around: Surroundings) -> List<Shoot> {
+  claim every shoot in result { shoot.is_clear(around) }
+  claim if around.is_warm(tip.at) { result.is_empty() }
+
   if around.is_warm(tip.at) { return [] }
   rule = book.rule(tip.kind)
   heading = tip.heading.turned(rule.bend(around.step))
@@ -37,7 +49,13 @@ fn shoots_of(tip: Tip, book: Rulebook, around: Surroundings) -> List<Shoot> {
   shoots
 }
 
-fn advance(tip: Tip, pace: Int, lifetime: Int?, around: Surroundings) -> Shoot {
+fn advance(tip: Tip, pace: Size, lifetime: Int?, around: Surroundings) -> Shoot {
+  proved require not around.is_warm(tip.at)
+  claim result.is_clear(around)
+
+  // A tip that lives has grown its whole way, so one that met anything has died.
+  claim if result.tip is not none { result.touches.size == pace }
+
   if pace == 0 { return Shoot { touches: [], tip } }
   var touches = List<Touch>(), at = tip.at
   for _ in 0..pace {
@@ -52,6 +70,8 @@ fn advance(tip: Tip, pace: Int, lifetime: Int?, around: Surroundings) -> Shoot {
 
 // A fork begins as one square. Its tip follows its own kind's rule from the next step.
 fn branch(from: Point, heading: Heading, child: Kind?, around: Surroundings) -> Shoot {
+  claim result.is_clear(around)
+
   at = around.opening(from, heading) else return Shoot { touches: [], tip: none }
   tip = child.map(kind => Tip { at, heading, kind, age: 1 })
   Shoot { touches: [Touch { at, heading }], tip }

@@ -69,6 +69,13 @@ pub fn Wall.grow(edit self) {
     fern.touches((old self).shoots(:computer)),
   )
 
+  // Where the breath is warm, no ice forms and no tip is left.
+  claim every point: Point {
+    if @breath.warms(point, old @step) { @canvas.at(point) == (old @canvas).at(point) }
+  }
+
+  claim every tip in @player.tips + @computer.tips { not @breath.warms(tip.at, old @step) }
+
   (ours, theirs) = (@shoots(:player), @shoots(:computer))
   @canvas.freeze(fern.touches(ours), fern.touches(theirs))
   @player.tips = fern.survivors(ours, :player, @canvas)
