@@ -33,6 +33,11 @@ pub fn Game.player_hand(self) -> Hand { @player_deck.hand }
 pub fn Game.play(edit self, move: Move?) -> Round {
   require not @wall.is_sunrise()
 
+  // The computer's card comes from its own hand, and doesn't depend on the player's move.
+  claim result.computer
+    == (old self).computer_move().map(own => own.edit_from((old @computer_deck).hand))
+  claim result.player == move.map(own => own.edit_from((old @player_deck).hand))
+
   reply = @computer_move()
   round = Round {
     player: spend(edit @player_deck, move),
@@ -48,6 +53,14 @@ pub fn Game.play(edit self, move: Move?) -> Round {
 fn Game.computer_move(self) -> Move? {
   if not @wall.is_alive(:computer) { return none }
   computer.choose(@wall, :computer, @computer_deck.hand, @level)
+}
+
+// Neither the player's hand nor the order of either pile affects the computer's move.
+pub proof fn hidden_cards_are_ignored(one: Game, other: Game) {
+  require identical(one.wall, other.wall), one.level == other.level
+  require one.computer_deck.hand == other.computer_deck.hand
+
+  claim one.computer_move() == other.computer_move()
 }
 
 fn spend(edit cards: Deck, move: Move?) -> Edit? {

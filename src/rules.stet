@@ -93,7 +93,21 @@ pub fn Rulebook.new() -> Rulebook {
 
 pub fn Rulebook.rule(self, kind: Kind) -> Rule { @rules[Int(kind)] }
 
+// The rule does what the card says in this very step.
+pub spec fn Rule.obeys(self, card: Card, step: Step) -> Bool {
+  match card {
+    :grow(:pause) => @pace(step) == 0
+    :grow(:dash) => @pace(step) == 2
+    :grow(growth) => @growth == growth and @pace(step) == 1
+    :turn(turn) => @turn == turn and @bend(step) == turn.angle
+    :fork(fork) => @fork == fork and @is_forking(step)
+  }
+}
+
 pub fn Rulebook.apply(edit self, change: Edit, step: Step) {
+  claim @rule(change.kind).obeys(change.card, step)
+  claim every kind: Kind { kind == change.kind or @rule(kind) == (old self).rule(kind) }
+
   edit rule = @rules[Int(change.kind)]
   rule = match change.card {
     :grow(growth) => Rule { ..rule, growth, growth_from: step }

@@ -45,11 +45,21 @@ pub fn Wall.is_sunrise(self) -> Bool { @step == steps_per_night }
 
 // The side with more ice, or none if they're level.
 pub fn Wall.leader(self) -> Side? {
+  claim every side: Side {
+    (result == side) == (@canvas.coverage(side) > @canvas.coverage(side.rival()))
+  }
+
   lead = @canvas.coverage(:player) - @canvas.coverage(:computer)
   if lead > 0 { :player } else if lead < 0 { :computer } else { none }
 }
 
 pub fn Wall.apply(edit self, side: Side, change: Edit) {
+  claim @fern(side).rules.rule(change.kind).obeys(change.card, @step)
+  claim @fern(side.rival()) == (old self).fern(side.rival())
+
+  // A card never places ice.
+  claim @canvas == old @canvas
+
   match side {
     :player => @player.rules.apply(change, @step)
     :computer => @computer.rules.apply(change, @step)
