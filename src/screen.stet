@@ -34,6 +34,8 @@ pub fn help() -> Text {
     Needles (N) fork into single squares of ice, and last for 3 steps.
     Each kind has one way to grow, one to turn and one to fork. A card replaces
     one of the three, for the tips that are living and for those still to come.
+    Below the wall, "3 dash, plume in 1" means that 3 tips of that kind are living,
+    that they dash, and that they'll fork in the step after this one.
 
     A tip dies where it meets any ice, another tip, the edge or warm breath.
     Breath swells and shrinks every 4 steps, and is drawn as the coming step will
