@@ -13,3 +13,27 @@
 5. Tips die where they meet ice or warm breath, and no ice forms in the warmth.
 6. The computer plays a card from its own hand, and never sees mine.
 7. Sunrise shows each side's true coverage, and the side with more ice wins.
+
+## Other rules
+- The wall is 29 squares by 17, and its roots and breath look the same upside down.
+- Both sides choose before either card takes effect. There's no passing.
+- Each side has its own shuffled copy of one 22-card deck, and draws into the place that it played.
+- Both ferns' rules, and each card once it's played, are public.
+- A kind has one growth, one turn and one fork. A card replaces one, and restarts its rhythm.
+- A tip turns first, and then grows and forks from the square that it stood on.
+- Stems fork into fronds, fronds into needles, and needles into one square of ice with no tip. A split
+  forks a tip's own kind.
+- A fork begins as one square, and follows its own kind's rule from the next step.
+- A frond grows for 7 steps and a needle for 3, or twice that while stretched. A tip that's past its
+  time when a stretch is replaced grows once more.
+- A paused tip doesn't age, but it still turns and forks.
+- A tip dies at the edge and at its own fern's ice too, and can't slip between two frozen squares that
+  touch at a corner. Tips that cross diagonally in the same step share no square, and both live.
+- Tips of one fern that reach the same square all die, and the square is that fern's.
+- A dash touches both of its squares at the same moment. If another tip touches either, the dashing
+  tip dies, and the other square still freezes.
+- The two patches of breath stay in place, and swell and shrink every 4 steps. They kill a tip that
+  they swell over, and melt no ice.
+- A side with no living tips plays no more cards. If it's the player, the night runs on to sunrise.
+- Equal coverage is a draw.
+- A mistyped line costs no step. Quitting, or the end of the input, exits with 0 and no result.
