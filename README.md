@@ -56,6 +56,7 @@ Guard your stems: they're the only tips that last, and only a split makes more.
 - Which squares the rules send each tip to, that tips which meet or are blocked die, and the count
   of ice. Whole nights are compared with a separate, plain model, and replayed with the tips shuffled
   and with the sides swapped.
+- That a round makes just its two edits before the ferns grow.
 - How well the computer plays, reading commands, and all that's printed.
 
 That a deck lasts the night, and that nothing grows after sunrise, are checked at run time.
