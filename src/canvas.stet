@@ -44,7 +44,7 @@ pub spec fn Canvas.is_shared_out(
   }
 }
 
-spec fn is_fair(square: Square, by_player: Bool, by_computer: Bool) -> Bool {
+pub spec fn is_fair(square: Square, by_player: Bool, by_computer: Bool) -> Bool {
   match square {
     :bare => not by_player and not by_computer
     :seam => by_player and by_computer

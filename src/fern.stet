@@ -2,6 +2,7 @@
 import ./breath { Breath }
 import ./canvas { Canvas, Side, Touch }
 import ./grid { Heading, Point }
+import ./growth
 import ./rules { Kind, Rulebook, Step }
 
 // A tip has no rule of its own. It looks up its kind's at every step, so an edit reaches it at
@@ -23,8 +24,16 @@ pub spec fn Shoot.is_clear(self, around: Surroundings) -> Bool {
   }) and not (@tip is some(tip) and around.is_warm(tip.at))
 }
 
+spec fn Shoot.hits(self, point: Point) -> Int { @touches.count(touch => touch.at == point) }
+
+// How many times these shoots touch a square.
+pub spec fn hits(shoots: [Shoot], point: Point) -> Int { shoots.sum(shoot => shoot.hits(point)) }
+
 pub fn Fern.shoots(self, around: Surroundings) -> List<Shoot> {
   claim every shoot in result { shoot.is_clear(around) }
+  claim every point: Point { hits(result, point) == growth.arrivals(self, point, around) } by {
+    sum_of_parts(@tips, tip => shoots_of(tip, @rules, around), shoot => shoot.hits(point))
+  }
 
   @tips.flat_map(tip => shoots_of(tip, @rules, around))
 }
@@ -32,6 +41,9 @@ pub fn Fern.shoots(self, around: Surroundings) -> List<Shoot> {
 fn shoots_of(tip: Tip, book: Rulebook, around: Surroundings) -> List<Shoot> {
   claim every shoot in result { shoot.is_clear(around) }
   claim if around.is_warm(tip.at) { result.is_empty() }
+  claim every point: Point {
+    hits(result, point) == growth.arrivals_from(tip, book.rule(tip.kind), point, around)
+  }
 
   if around.is_warm(tip.at) { return [] }
   rule = book.rule(tip.kind)
@@ -40,8 +52,15 @@ fn shoots_of(tip: Tip, book: Rulebook, around: Surroundings) -> List<Shoot> {
   lead = advance(Tip { ..tip, heading }, rule.pace(around.step), lifetime, around)
 
   var shoots: List<Shoot> = [lead]
+  spec unforked = shoots
   if rule.is_forking(around.step) {
-    for angle in rule.fork.angles {
+    for done, angle in rule.fork.angles {
+      invariant every point: Point {
+        hits(shoots, point)
+          == hits(unforked, point)
+            + growth.forks_into(tip.at, heading, rule.fork.angles[..done], point, around)
+      }
+
       shoots.push(branch(tip.at, heading.turned(angle), rule.child(tip.kind), around))
     }
   }
@@ -50,8 +69,11 @@ fn shoots_of(tip: Tip, book: Rulebook, around: Surroundings) -> List<Shoot> {
 }
 
 fn advance(tip: Tip, pace: Size, lifetime: Int?, around: Surroundings) -> Shoot {
-  proved require not around.is_warm(tip.at)
+  proved require not around.is_warm(tip.at), pace <= 2
   claim result.is_clear(around)
+  claim every point: Point {
+    result.hits(point) == Int(growth.passes(tip.at, tip.heading, pace, point, around))
+  }
 
   // A tip that lives has grown its whole way, so one that met anything has died.
   claim if result.tip is not none { result.touches.size == pace }
@@ -71,6 +93,9 @@ fn advance(tip: Tip, pace: Size, lifetime: Int?, around: Surroundings) -> Shoot 
 // A fork begins as one square. Its tip follows its own kind's rule from the next step.
 fn branch(from: Point, heading: Heading, child: Kind?, around: Surroundings) -> Shoot {
   claim result.is_clear(around)
+  claim every point: Point {
+    result.hits(point) == Int(growth.free_square(from, heading, around) == point)
+  }
 
   at = around.opening(from, heading) else return Shoot { touches: [], tip: none }
   tip = child.map(kind => Tip { at, heading, kind, age: 1 })
@@ -80,11 +105,21 @@ fn branch(from: Point, heading: Heading, child: Kind?, around: Surroundings) -> 
 fn Surroundings.is_warm(self, point: Point) -> Bool { @breath.warms(point, @step) }
 
 fn Surroundings.opening(self, from: Point, heading: Heading) -> Point? {
+  claim result == growth.free_square(from, heading, self)
+
   to = try @canvas.opening(from, heading)
   if @is_warm(to) { none } else { to }
 }
 
-pub fn touches(shoots: [Shoot]) -> List<Touch> { shoots.flat_map(shoot => shoot.touches) }
+pub fn touches(shoots: [Shoot]) -> List<Touch> {
+  claim every point: Point {
+    result.count(touch => touch.at == point) == hits(shoots, point)
+  } by {
+    sum_of_parts(shoots, shoot => shoot.touches, touch => Int(touch.at == point))
+  }
+
+  shoots.flat_map(shoot => shoot.touches)
+}
 
 // Returns the tips that met no other tip, given the canvas once the step has frozen.
 pub fn survivors(shoots: [Shoot], side: Side, frozen: Canvas) -> List<Tip> {
@@ -92,4 +127,12 @@ pub fn survivors(shoots: [Shoot], side: Side, frozen: Canvas) -> List<Tip> {
     is_alone = shoot.touches.all(touch => frozen.at(touch.at) == :ice(side, :line(touch.heading)))
     if is_alone { shoot.tip } else { none }
   })
+}
+
+proof fn sum_of_parts<T: Exact, U: Exact>(
+  items: [T],
+  parts: fn(T) -> List<U>,
+  amount: fn(U) -> Int,
+) {
+  claim items.flat_map(parts).sum(amount) == items.sum(item => parts(item).sum(amount))
 }

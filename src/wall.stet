@@ -3,6 +3,7 @@ import ./breath { Breath }
 import ./canvas { Canvas, Side, Touch }
 import ./fern { Fern, Shoot, Surroundings, Tip }
 import ./grid { Heading, Point, Row }
+import ./growth
 import ./rules { Edit, Rulebook, Step, steps_per_night }
 
 pub type Wall {
@@ -73,6 +74,7 @@ fn Wall.shoots(self, side: Side) -> List<Shoot> {
 // Grows both ferns by one step. Nothing freezes until every tip has chosen its squares.
 pub fn Wall.grow(edit self) {
   require not @is_sunrise()
+  claim growth.has_right_ice(old self, self)
   claim @canvas.is_shared_out(
     old @canvas,
     fern.touches((old self).shoots(:player)),
