@@ -44,6 +44,21 @@ pub spec fn Canvas.is_shared_out(
   }
 }
 
+// A touch leaves its own line on a bare square if no other touch is there, and only then.
+pub spec fn Canvas.marks_lone_touches(
+  self,
+  earlier: Canvas,
+  side: Side,
+  own: [Touch],
+  others: [Touch],
+) -> Bool {
+  every touch in own {
+    crowd = own.count(one => one.at == touch.at) + others.count(one => one.at == touch.at)
+    earlier.at(touch.at) is not :bare
+      or (@at(touch.at) == :ice(side, :line(touch.heading))) == (crowd <= 1)
+  }
+}
+
 pub spec fn is_fair(square: Square, by_player: Bool, by_computer: Bool) -> Bool {
   match square {
     :bare => not by_player and not by_computer
@@ -81,6 +96,9 @@ pub fn Canvas.freeze(edit self, player: [Touch], computer: [Touch]) {
   claim every point: Point {
     (old self).at(point) is not :bare or @at(point) == settle(point, player, computer)
   }
+
+  claim @marks_lone_touches(old self, :player, player, computer)
+  claim @marks_lone_touches(old self, :computer, computer, player)
 
   touches = player + computer
   for done, touch in touches {

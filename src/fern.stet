@@ -2,7 +2,7 @@
 import ./breath { Breath }
 import ./canvas { Canvas, Side, Touch }
 import ./grid { Heading, Point }
-import ./growth
+import ./growth { Bid }
 import ./rules { Kind, Rulebook, Step }
 
 // A tip has no rule of its own. It looks up its kind's at every step, so an edit reaches it at
@@ -17,14 +17,24 @@ pub data Surroundings { canvas: read Canvas, breath: Breath, step: Step }
 // An attempt to grow: the squares that it touches, and the tip that lives on if it wins them all.
 pub data Shoot { touches: List<Touch>, tip: Tip? }
 
-// It touches only cold, bare squares, and its tip ends in the cold.
+// It touches at most two squares, which are cold and bare, and its tip ends in the cold.
 pub spec fn Shoot.is_clear(self, around: Surroundings) -> Bool {
-  (every touch in @touches {
-    around.canvas.at(touch.at) is :bare and not around.is_warm(touch.at)
-  }) and not (@tip is some(tip) and around.is_warm(tip.at))
+  @touches.size <= 2
+    and (every touch in @touches {
+      around.canvas.at(touch.at) is :bare and not around.is_warm(touch.at)
+    })
+    and not (@tip is some(tip) and around.is_warm(tip.at))
 }
 
 spec fn Shoot.hits(self, point: Point) -> Int { @touches.count(touch => touch.at == point) }
+
+pub spec fn Shoot.bid(self) -> Bid? {
+  Bid { tip: try @tip, first: @touches.get(0)?.at, second: @touches.get(1)?.at }
+}
+
+pub spec fn has_bid(shoots: [Shoot], bid: Bid) -> Bool {
+  any shoot in shoots { shoot.bid() == bid }
+}
 
 // How many times these shoots touch a square.
 pub spec fn hits(shoots: [Shoot], point: Point) -> Int { shoots.sum(shoot => shoot.hits(point)) }
@@ -35,6 +45,8 @@ pub fn Fern.shoots(self, around: Surroundings) -> List<Shoot> {
     sum_of_parts(@tips, tip => shoots_of(tip, @rules, around), shoot => shoot.hits(point))
   }
 
+  claim every bid: Bid { has_bid(result, bid) == growth.fern_makes(self, bid, around) }
+
   @tips.flat_map(tip => shoots_of(tip, @rules, around))
 }
 
@@ -43,6 +55,10 @@ fn shoots_of(tip: Tip, book: Rulebook, around: Surroundings) -> List<Shoot> {
   claim if around.is_warm(tip.at) { result.is_empty() }
   claim every point: Point {
     hits(result, point) == growth.arrivals_from(tip, book.rule(tip.kind), point, around)
+  }
+
+  claim every bid: Bid {
+    has_bid(result, bid) == growth.makes(tip, book.rule(tip.kind), bid, around)
   }
 
   if around.is_warm(tip.at) { return [] }
@@ -61,6 +77,13 @@ fn shoots_of(tip: Tip, book: Rulebook, around: Surroundings) -> List<Shoot> {
             + growth.forks_into(tip.at, heading, rule.fork.angles[..done], point, around)
       }
 
+      invariant every bid: Bid {
+        has_bid(shoots, bid)
+          == (has_bid(unforked, bid) or any one in rule.fork.angles[..done] {
+            growth.fork_bid(tip.at, heading.turned(one), rule.child(tip.kind), bid, around)
+          })
+      }
+
       shoots.push(branch(tip.at, heading.turned(angle), rule.child(tip.kind), around))
     }
   }
@@ -73,6 +96,10 @@ fn advance(tip: Tip, pace: Size, lifetime: Int?, around: Surroundings) -> Shoot 
   claim result.is_clear(around)
   claim every point: Point {
     result.hits(point) == Int(growth.passes(tip.at, tip.heading, pace, point, around))
+  }
+
+  claim every bid: Bid {
+    (result.bid() == bid) == growth.own_bid(tip, pace, lifetime, bid, around)
   }
 
   // A tip that lives has grown its whole way, so one that met anything has died.
@@ -95,6 +122,10 @@ fn branch(from: Point, heading: Heading, child: Kind?, around: Surroundings) -> 
   claim result.is_clear(around)
   claim every point: Point {
     result.hits(point) == Int(growth.free_square(from, heading, around) == point)
+  }
+
+  claim every bid: Bid {
+    (result.bid() == bid) == growth.fork_bid(from, heading, child, bid, around)
   }
 
   at = around.opening(from, heading) else return Shoot { touches: [], tip: none }
@@ -121,8 +152,23 @@ pub fn touches(shoots: [Shoot]) -> List<Touch> {
   shoots.flat_map(shoot => shoot.touches)
 }
 
+pub spec fn Shoot.has_won(self, side: Side, frozen: Canvas) -> Bool {
+  every touch in @touches { frozen.at(touch.at) == :ice(side, :line(touch.heading)) }
+}
+
+pub spec fn are_survivors(living: [Tip], shoots: [Shoot], side: Side, frozen: Canvas) -> Bool {
+  (every shoot in shoots {
+    if shoot.tip is some(tip) and shoot.has_won(side, frozen) { living.has(tip) }
+  })
+    and every tip in living {
+      any shoot in shoots { shoot.tip == tip and shoot.has_won(side, frozen) }
+    }
+}
+
 // Returns the tips that met no other tip, given the canvas once the step has frozen.
 pub fn survivors(shoots: [Shoot], side: Side, frozen: Canvas) -> List<Tip> {
+  claim are_survivors(result, shoots, side, frozen)
+
   shoots.filter_map(shoot => {
     is_alone = shoot.touches.all(touch => frozen.at(touch.at) == :ice(side, :line(touch.heading)))
     if is_alone { shoot.tip } else { none }

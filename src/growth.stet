@@ -1,9 +1,9 @@
 // What a step of growth has to do, in the terms that the claims use. None of this is built. It
 // mustn't call the code in fern.stet that it judges, or one slip would change both.
-import ./canvas { is_fair }
+import ./canvas { Side, is_fair }
 import ./fern { Fern, Surroundings, Tip }
 import ./grid { Angle, Heading, Point }
-import ./rules { Rule }
+import ./rules { Kind, Rule }
 import ./wall { Wall }
 
 // The next square along, unless it's off the wall, frozen, warm, or between two frozen corners.
@@ -78,4 +78,70 @@ pub spec fn has_right_ice(before: Wall, after: Wall) -> Bool {
         arrivals(before.fern(:computer), point, surroundings(before)) > 0,
       )
   }
+}
+
+// A tip as it would end the step, and the one or two squares that it has to win on the way. A
+// paused tip has neither.
+pub spec data Bid { tip: Tip, first: Point?, second: Point? }
+
+// A tip makes no bid if it's blocked before it has grown its whole way, or if it's then spent.
+pub spec fn own_bid(tip: Tip, pace: Int, lifetime: Int?, bid: Bid, around: Surroundings) -> Bool {
+  if pace == 0 { return bid == Bid { tip, first: none, second: none } }
+  ahead(tip.at, tip.heading, pace, around) == bid.tip.at
+    and (bid.tip.heading, bid.tip.kind, bid.tip.age) == (tip.heading, tip.kind, tip.age + 1)
+    and not (lifetime is some(limit) and bid.tip.age >= limit)
+    and bid.first == ahead(tip.at, tip.heading, 1, around)
+    and if pace == 2 { bid.second == bid.tip.at } else { bid.second is none }
+}
+
+pub spec fn fork_bid(
+  from: Point,
+  heading: Heading,
+  kind: Kind?,
+  bid: Bid,
+  around: Surroundings,
+) -> Bool {
+  free_square(from, heading, around) == bid.tip.at
+    and bid.tip.heading == heading
+    and kind == bid.tip.kind
+    and bid.tip.age == 1
+    and bid.first == bid.tip.at
+    and bid.second is none
+}
+
+// The tip makes this bid, for itself or for a fork. One that stands in the warmth makes none.
+pub spec fn makes(tip: Tip, rule: Rule, bid: Bid, around: Surroundings) -> Bool {
+  if around.breath.warms(tip.at, around.step) { return false }
+  heading = tip.heading.turned(rule.bend(around.step))
+  own_bid(Tip { ..tip, heading }, rule.pace(around.step), rule.lifetime(tip.kind), bid, around)
+    or (rule.is_forking(around.step) and any angle in rule.fork.angles {
+      fork_bid(tip.at, heading.turned(angle), rule.child(tip.kind), bid, around)
+    })
+}
+
+pub spec fn fern_makes(plant: Fern, bid: Bid, around: Surroundings) -> Bool {
+  any tip in plant.tips { makes(tip, plant.rules.rule(tip.kind), bid, around) }
+}
+
+// How many tips and forks of both ferns reach this square.
+pub spec fn crowd(before: Wall, point: Point) -> Int {
+  arrivals(before.fern(:player), point, surroundings(before))
+    + arrivals(before.fern(:computer), point, surroundings(before))
+}
+
+// No other tip of either fern reaches a square that this one needs.
+pub spec fn wins(before: Wall, side: Side, bid: Bid) -> Bool {
+  fern_makes(before.fern(side), bid, surroundings(before))
+    and not (bid.first is some(first) and crowd(before, first) > 1)
+    and not (bid.second is some(second) and crowd(before, second) > 1)
+}
+
+// Every tip that met nothing lives on, and every other is gone.
+pub spec fn has_right_tips(before: Wall, side: Side, living: [Tip]) -> Bool {
+  (every bid: Bid {
+    if wins(before, side, bid) { living.has(bid.tip) }
+  })
+    and every tip in living {
+      any bid: Bid { bid.tip == tip and wins(before, side, bid) }
+    }
 }

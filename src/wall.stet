@@ -3,7 +3,7 @@ import ./breath { Breath }
 import ./canvas { Canvas, Side, Touch }
 import ./fern { Fern, Shoot, Surroundings, Tip }
 import ./grid { Heading, Point, Row }
-import ./growth
+import ./growth { Bid }
 import ./rules { Edit, Rulebook, Step, steps_per_night }
 
 pub type Wall {
@@ -14,6 +14,10 @@ pub type Wall {
   computer: Fern,
 }
   claim every method { @canvas.keeps_ice_of(old @canvas) }
+
+  // No tip is ever alive on a contested square, on the other fern's ice or on bare canvas.
+  claim every tip in @player.tips { @canvas.at(tip.at) is :ice(:player, :line(_)) }
+  claim every tip in @computer.tips { @canvas.at(tip.at) is :ice(:computer, :line(_)) }
 
 // The player's fern starts on the left edge, and the computer's opposite it.
 pub fn Wall.new(root_row: Row, warmth: Breath) -> Wall {
@@ -75,6 +79,7 @@ fn Wall.shoots(self, side: Side) -> List<Shoot> {
 pub fn Wall.grow(edit self) {
   require not @is_sunrise()
   claim growth.has_right_ice(old self, self)
+  claim every side: Side { growth.has_right_tips(old self, side, @fern(side).tips) }
   claim @canvas.is_shared_out(
     old @canvas,
     fern.touches((old self).shoots(:player)),
@@ -92,6 +97,8 @@ pub fn Wall.grow(edit self) {
   @canvas.freeze(fern.touches(ours), fern.touches(theirs))
   @player.tips = fern.survivors(ours, :player, @canvas)
   @computer.tips = fern.survivors(theirs, :computer, @canvas)
+  proof winners_survive(old self, :player, ours, @canvas, @player.tips)
+  proof winners_survive(old self, :computer, theirs, @canvas, @computer.tips)
   @step += 1
 }
 
@@ -100,5 +107,29 @@ pub fn Wall.grow_for(edit self, steps: Int) {
   for _ in 0..steps {
     if @is_sunrise() { return }
     @grow()
+  }
+}
+
+// The code tells who met whom from the frozen canvas. That agrees with counting the arrivals.
+proof fn winners_survive(before: Wall, side: Side, shoots: [Shoot], frozen: Canvas, living: [Tip]) {
+  require fern.are_survivors(living, shoots, side, frozen)
+  require every bid: Bid {
+    fern.has_bid(shoots, bid)
+      == growth.fern_makes(before.fern(side), bid, growth.surroundings(before))
+  }
+
+  require every shoot in shoots {
+    shoot.touches.size <= 2 and every touch in shoot.touches {
+      (frozen.at(touch.at) == :ice(side, :line(touch.heading)))
+        == (growth.crowd(before, touch.at) <= 1)
+    }
+  }
+
+  claim growth.has_right_tips(before, side, living)
+
+  prove every shoot in shoots {
+    if shoot.bid() is some(bid) {
+      shoot.has_won(side, frozen) == growth.wins(before, side, bid)
+    }
   }
 }
