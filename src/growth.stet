@@ -1,10 +1,22 @@
 // What a step of growth has to do, in the terms that the claims use. None of this is built. It
 // mustn't call the code in fern.stet that it judges, or one slip would change both.
-import ./canvas { Side, is_fair }
+import ./canvas { Side, Square, is_fair }
 import ./fern { Fern, Surroundings, Tip }
 import ./grid { Angle, Heading, Point }
 import ./rules { Kind, Rule }
 import ./wall { Wall }
+
+// `after` is what `before` becomes in one step.
+pub spec fn is_step(before: Wall, after: Wall) -> Bool {
+  after.step == before.step + 1
+    and after.breath == before.breath
+    and after.canvas.keeps_ice_of(before.canvas)
+    and has_right_ice(before, after)
+    and every side: Side {
+      after.fern(side).rules == before.fern(side).rules
+        and has_right_tips(before, side, after.fern(side).tips)
+    }
+}
 
 // The next square along, unless it's off the wall, frozen, warm, or between two frozen corners.
 pub spec fn free_square(from: Point, heading: Heading, around: Surroundings) -> Point? {
@@ -57,6 +69,8 @@ pub spec fn arrivals_from(tip: Tip, rule: Rule, point: Point, around: Surroundin
 
 // How many of a fern's tips and forks reach this square.
 pub spec fn arrivals(plant: Fern, point: Point, around: Surroundings) -> Int {
+  opaque
+
   claim result >= 0
 
   plant.tips.sum(tip => arrivals_from(tip, plant.rules.rule(tip.kind), point, around))
@@ -120,6 +134,7 @@ pub spec fn makes(tip: Tip, rule: Rule, bid: Bid, around: Surroundings) -> Bool 
 }
 
 pub spec fn fern_makes(plant: Fern, bid: Bid, around: Surroundings) -> Bool {
+  opaque
   any tip in plant.tips { makes(tip, plant.rules.rule(tip.kind), bid, around) }
 }
 
@@ -144,4 +159,45 @@ pub spec fn has_right_tips(before: Wall, side: Side, living: [Tip]) -> Bool {
     and every tip in living {
       any bid: Bid { bid.tip == tip and wins(before, side, bid) }
     }
+}
+
+// All tips grow at the same moment, so their order changes no square's owner and no tip's fate.
+pub proof fn tip_order_is_ignored(before: Wall, after: Wall, shuffled: Wall, other: Wall) {
+  require is_step(before, after), is_step(shuffled, other)
+  require identical(surroundings(before), surroundings(shuffled))
+  require is_shuffle(before.fern(:player), shuffled.fern(:player))
+  require is_shuffle(before.fern(:computer), shuffled.fern(:computer))
+
+  claim every point: Point {
+    has_same_owner(after.canvas.at(point), other.canvas.at(point))
+  }
+
+  claim every side: Side {
+    every tip in after.fern(side).tips { other.fern(side).tips.has(tip) }
+  }
+
+  shuffle_plans_alike(before.fern(:player), shuffled.fern(:player), surroundings(before))
+  shuffle_plans_alike(before.fern(:computer), shuffled.fern(:computer), surroundings(before))
+  prove every point: Point { crowd(before, point) == crowd(shuffled, point) }
+  prove every side: Side, bid: Bid { wins(before, side, bid) == wins(shuffled, side, bid) }
+}
+
+pub spec fn is_shuffle(one: Fern, other: Fern) -> Bool {
+  one.rules == other.rules and is_permutation(one.tips, other.tips)
+}
+
+pub spec fn has_same_owner(one: Square, other: Square) -> Bool {
+  if one is :ice(side, _) { other is :ice(owner, _) and owner == side } else { one == other }
+}
+
+proof fn shuffle_plans_alike(one: Fern, other: Fern, around: Surroundings) {
+  require is_shuffle(one, other)
+
+  claim every point: Point {
+    arrivals(one, point, around) == arrivals(other, point, around)
+  }
+
+  claim every bid: Bid {
+    fern_makes(one, bid, around) == fern_makes(other, bid, around)
+  }
 }

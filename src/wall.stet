@@ -78,8 +78,7 @@ fn Wall.shoots(self, side: Side) -> List<Shoot> {
 // Grows both ferns by one step. Nothing freezes until every tip has chosen its squares.
 pub fn Wall.grow(edit self) {
   require not @is_sunrise()
-  claim growth.has_right_ice(old self, self)
-  claim every side: Side { growth.has_right_tips(old self, side, @fern(side).tips) }
+  claim growth.is_step(old self, self)
   claim @canvas.is_shared_out(
     old @canvas,
     fern.touches((old self).shoots(:player)),
@@ -100,6 +99,7 @@ pub fn Wall.grow(edit self) {
   proof winners_survive(old self, :player, ours, @canvas, @player.tips)
   proof winners_survive(old self, :computer, theirs, @canvas, @computer.tips)
   @step += 1
+  prove growth.has_right_ice(old self, self)
 }
 
 // Grows for this many steps, or until sunrise if that comes first.
