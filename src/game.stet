@@ -4,6 +4,7 @@ import ./breath { Breath }
 import ./computer { Level }
 import ./deck { Deck, Hand, Move }
 import ./grid { Point, height }
+import ./growth
 import ./rules { Edit }
 import ./wall { Wall }
 
@@ -38,6 +39,13 @@ pub fn Game.play(edit self, move: Move?) -> Round {
     == (old self).computer_move().map(own => own.edit_from((old @computer_deck).hand))
   claim result.player == move.map(own => own.edit_from((old @player_deck).hand))
 
+  // The cards that are announced are the only edits, and the ferns grow by the edited rules.
+  spec before = old @wall
+  claim @wall.fern(:player).rules.is_edit_of(before.fern(:player).rules, result.player, before.step)
+  claim @wall.fern(:computer).rules
+    .is_edit_of(before.fern(:computer).rules, result.computer, before.step)
+  claim growth.is_step(before.with_rules_of(@wall), @wall)
+
   reply = @computer_move()
   round = Round {
     player: spend(edit @player_deck, move),
@@ -46,7 +54,9 @@ pub fn Game.play(edit self, move: Move?) -> Round {
 
   if round.player is some(change) { @wall.apply(:player, change) }
   if round.computer is some(change) { @wall.apply(:computer, change) }
+  spec edited = @wall
   @wall.grow()
+  prove identical(edited, (old @wall).with_rules_of(@wall))
   round
 }
 

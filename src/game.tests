@@ -28,3 +28,17 @@ test "the computer plays the same card of its own, whatever the player holds and
     expect (round.computer is some(change) and theirs.has(change.card)) == was_alive
   }
 }
+
+test "the cards that are announced are enough to replay a night" (
+  seed: Int,
+  moves: [Move?; steps_per_night],
+) {
+  var night = Game(seed, :drowsy), replay = Game(seed, :drowsy).wall
+  for move in moves {
+    round = night.play(move)
+    if round.computer is some(change) { replay.apply(:computer, change) }
+    if round.player is some(change) { replay.apply(:player, change) }
+    replay.grow()
+    expect night.wall == replay
+  }
+}

@@ -104,7 +104,27 @@ pub spec fn Rule.obeys(self, card: Card, step: Step) -> Bool {
   }
 }
 
+// The two parts that the card doesn't name are as they were, and so are their rhythms.
+spec fn Rule.keeps_rest_of(self, earlier: Rule, card: Card) -> Bool {
+  (card is :grow(_) or (@growth, @growth_from) == (earlier.growth, earlier.growth_from))
+    and (card is :turn(_) or (@turn, @turn_from) == (earlier.turn, earlier.turn_from))
+    and (card is :fork(_) or (@fork, @fork_from) == (earlier.fork, earlier.fork_from))
+}
+
+// The card, if there is one, is in force in this very step, and no other rule has changed.
+pub spec fn Rulebook.is_edit_of(self, earlier: Rulebook, played: Edit?, step: Step) -> Bool {
+  every kind: Kind {
+    if played is some(change) and change.kind == kind {
+      @rule(kind).obeys(change.card, step)
+        and @rule(kind).keeps_rest_of(earlier.rule(kind), change.card)
+    } else {
+      @rule(kind) == earlier.rule(kind)
+    }
+  }
+}
+
 pub fn Rulebook.apply(edit self, change: Edit, step: Step) {
+  claim @is_edit_of(old self, change, step)
   claim @rule(change.kind).obeys(change.card, step)
   claim every kind: Kind { kind == change.kind or @rule(kind) == (old self).rule(kind) }
 

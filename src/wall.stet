@@ -58,12 +58,24 @@ pub fn Wall.leader(self) -> Side? {
   if lead > 0 { :player } else if lead < 0 { :computer } else { none }
 }
 
+// This wall, with both ferns' rules taken from another.
+pub spec fn Wall.with_rules_of(self, other: Wall) -> Wall {
+  Wall {
+    ..self,
+    player: Fern { ..@player, rules: other.player.rules },
+    computer: Fern { ..@computer, rules: other.computer.rules },
+  }
+}
+
 pub fn Wall.apply(edit self, side: Side, change: Edit) {
   claim @fern(side).rules.rule(change.kind).obeys(change.card, @step)
   claim @fern(side.rival()) == (old self).fern(side.rival())
 
   // A card never places ice.
   claim @canvas == old @canvas
+
+  // Nor does it change anything else but rules.
+  claim identical(self, (old self).with_rules_of(self))
 
   match side {
     :player => @player.rules.apply(change, @step)
