@@ -27,6 +27,8 @@ pub fn choose(tent: Wall, side: Side, hand: Hand, level: Level) -> Move {
 }
 
 fn moves(used: [Slot]) -> List<Move> {
+  claim every move: Move { result.has(move) == not used.has(move.slot) }
+
   var found = List<Move>()
   for slot in 0..hand_size {
     if used.has(slot) { continue }
@@ -40,6 +42,9 @@ data Search { side: Side, hand: Hand, level: Level }
 
 // The best score that can follow from this move, when the `used` cards were played before it.
 fn Search.value(self, before: Wall, move: Move, used: [Slot]) -> Int {
+  // No plan plays one card twice.
+  proved require not used.has(move.slot)
+
   var tent = copy before
   tent.apply(@side, move.edit_from(@hand))
   tent.grow()
