@@ -10,12 +10,15 @@ import ./wall { Wall }
 
 pub type Game { pub readonly wall: Wall, level: Level, player_deck: Deck, computer_deck: Deck }
   claim every method { @wall.canvas.keeps_ice_of(old @wall.canvas) }
+  claim every method { @level == old @level }
 
 // What each side played. A side whose fern has no living tips plays nothing.
 pub data Round { player: Edit?, computer: Edit? }
 
 // The stems start near the middle row, so that they'll meet, and the breath lies beside their way.
 pub fn Game.new(seed: Int, level: Level) -> Game {
+  claim result.level == level
+
   var rng = random.new(seed)
   root_row = height / 2 + rng.between(-2, 2)
   offset = rng.between(3, 4) * if rng.chance(0.5) { 1 } else { -1 }
@@ -39,12 +42,22 @@ pub fn Game.play(edit self, move: Move?) -> Round {
     == (old self).computer_move().map(own => own.edit_from((old @computer_deck).hand))
   claim result.player == move.map(own => own.edit_from((old @player_deck).hand))
 
+  // It plays for as long as its fern lives, and searches this wall at the night's level.
+  claim (result.computer is not none) == (old @wall).is_alive(:computer)
+  claim before computer.choose(tent, side, hand, level) {
+    identical(tent, old @wall)
+      and side is :computer
+      and hand == (old @computer_deck).hand
+      and level == old @level
+  }
+
   // The cards that are announced are the only edits, and the ferns grow by the edited rules.
-  spec before = old @wall
-  claim @wall.fern(:player).rules.is_edit_of(before.fern(:player).rules, result.player, before.step)
+  spec earlier = old @wall
+  claim @wall.fern(:player).rules
+    .is_edit_of(earlier.fern(:player).rules, result.player, earlier.step)
   claim @wall.fern(:computer).rules
-    .is_edit_of(before.fern(:computer).rules, result.computer, before.step)
-  claim growth.is_step(before.with_rules_of(@wall), @wall)
+    .is_edit_of(earlier.fern(:computer).rules, result.computer, earlier.step)
+  claim growth.is_step(earlier.with_rules_of(@wall), @wall)
 
   reply = @computer_move()
   round = Round {

@@ -42,3 +42,13 @@ test "the cards that are announced are enough to replay a night" (
     expect night.wall == replay
   }
 }
+
+test "the computer plays what a search at the night's level finds" {
+  level = each(Level.all)
+  var night = Game(7, level)
+  while not night.wall.is_sunrise() and night.wall.is_alive(:computer) {
+    hand = night.computer_deck.hand
+    best = computer.choose(night.wall, :computer, hand, level)
+    expect night.play(none).computer == Edit { card: hand[best.slot], kind: best.kind }
+  }
+}

@@ -1,6 +1,7 @@
 // These tests run the real main on a simulated machine.
 import server/scenarios { becomes_true, run_command, start_command }
 import ./deck
+import ./wording
 
 fn with_program(scene: fn()) { scenarios.run(main, autostart: false, scene) }
 
@@ -36,6 +37,46 @@ test "a whole night ends with the true coverage and winner" (seed: u16, moves: [
     expect ending[20].starts_with("Your fern:       {ours} square")
     expect ending[21].starts_with("The computer's:  {theirs} square")
     expect ending[22].ends_with(verdict)
+  })
+}
+
+// All the computer's plays in a night, when the player answers "1 needles" for as long as they can.
+fn computer_plays(seed: Int, level: Level) -> List<Text> {
+  var night = Game(seed, level), plays = List<Text>()
+  while not night.wall.is_sunrise() {
+    move: deck.Move? = if night.wall.is_alive(:player) {
+      deck.Move { slot: 0, kind: :needle }
+    } else {
+      none
+    }
+
+    if night.play(move).computer is some(change) { plays.push("{wording.edit_name(change)}.") }
+  }
+
+  plays
+}
+
+test "the computer plays at the level that's asked for, or else awake" with scenarios {
+  (option, level) = each(
+    ("--level drowsy", Level.drowsy),
+    ("--level awake", Level.awake),
+    ("--level sharp", Level.sharp),
+    ("", Level.awake),
+  )
+  with_program(() => {
+    run = run_command("--seed 7 {option}", input: "1 needles\n".repeat(16))
+    printed = run.stdout.lines().filter_map(line => line.strip_prefix("The computer plays "))
+    for other in Level.all {
+      expect (printed.join(" ") == computer_plays(7, other).join(" ")) == (other == level)
+    }
+  })
+}
+
+test "the seed that's printed deals the same night again" with scenarios {
+  with_program(() => {
+    first = run_command("", input: "1 s\n").stdout
+    rest = first.cut_text("(seed ").1 else panic("the welcome names the seed")
+    expect run_command("--seed {rest.cut(')').0}", input: "1 s\n").stdout == first
   })
 }
 
