@@ -110,3 +110,11 @@ test "each line is answered before the next is typed" with scenarios {
     expect program.wait_for_exit(1s) == 0
   })
 }
+
+test "a terminal gets color, unless NO_COLOR is set" with scenarios {
+  with_program(() => {
+    (variables, has_color) = each(("", true), ("NO_COLOR=1", false))
+    run = run_command("{variables} --seed 1", input: "quit\n", has_terminal: true)
+    expect run.exit_code == 0 and run.stdout.contains("\u{1b}[") == has_color
+  })
+}

@@ -35,6 +35,57 @@ fn count_marks(drawn: Str, wanted: Str) -> Int {
   })
 }
 
+// Each of these lists runs clockwise from north, and the strokes repeat after half a circle.
+const arrows: [Str] = ["↑", "↗", "→", "↘", "↓", "↙", "←", "↖"]
+const our_strokes: [Str] = ["│ ", "/ ", "──", `\ `]
+const their_strokes: [Str] = ["║ ", "//", "══", `\\`]
+
+// What the legend tells a player to expect at this square.
+fn expected_mark(tent: Wall, point: Point) -> Text {
+  square = tent.canvas.at(point)
+  if square is :seam { return "><" }
+  :ice(side, shape) = square else {
+    return if tent.step < 16 and tent.breath.warms(point, tent.step) { "~~" } else { "  " }
+  }
+
+  for tip in tent.fern(side).tips {
+    if tip.at != point or tent.step == 16 { continue }
+    initials = if side is :player { "SFN" } else { "sfn" }
+    return "{Char(initials[Int(tip.kind)])}{arrows[Int(tip.heading)]}"
+  }
+
+  :line(heading) = shape else return if side is :player { "┼ " } else { "╬ " }
+  if side is :player { our_strokes[Int(heading) % 4] } else { their_strokes[Int(heading) % 4] }
+}
+
+fn check_every_square(tent: Wall) {
+  lines = draw(tent, :plain)
+  expect lines.size == 19
+  for y in 0..height {
+    marks = List.filled_by(width, x => expected_mark(tent, Point { x, y }))
+    expect lines[y + 1] == ":{marks.join("")}:"
+  }
+}
+
+test "any canvas is drawn as the legend says" (tent: Wall) { check_every_square(tent) }
+
+test "each step of a night is drawn as the legend says" (night: [(Edit, Edit); steps_per_night]) {
+  var tent = dusk()
+  for (ours, theirs) in night {
+    tent.apply(:player, ours)
+    tent.apply(:computer, theirs)
+    tent.grow()
+    check_every_square(tent)
+  }
+}
+
+test "stems that meet head on leave a mark, at night and at sunrise" {
+  var tent = Wall(8, Breath { center: Point { x: 10, y: 3 } })
+  tent.grow_for(each(14, 16))
+  expect draw(tent, :plain)[9] == ":{"──".repeat(14)}><{"══".repeat(14)}:"
+  expect draw(tent, :color)[9].contains("\u{1b}[0m><\u{1b}[35m")
+}
+
 test "color changes nothing else in the picture" {
   var tent = dusk()
   tent.grow_for(6)
