@@ -4,6 +4,8 @@ import ./grid { Heading, Point, height, width }
 pub type Side = player | computer
 
 pub fn Side.rival(self) -> Side {
+  claim result != self
+
   if self is :player { :computer } else { :player }
 }
 
@@ -74,7 +76,14 @@ fn index(point: Point) -> Int { point.y * width + point.x }
 
 pub fn Canvas.at(self, point: Point) -> Square { @squares[index(point)] }
 
+pub spec fn Canvas.is_ice_of(self, side: Side, x: Int, y: Int) -> Bool {
+  0 <= x < width and 0 <= y < height and @at(Point { x, y }) is :ice(owner, _) and owner == side
+}
+
 pub fn Canvas.coverage(self, side: Side) -> Int {
+  // Each square of this side's ice counts once, and a seam counts for nobody.
+  claim result == range_list(0, width * height).count(n => @is_ice_of(side, n % width, n / width))
+
   @squares.count(square => square is :ice(owner, _) and owner == side)
 }
 

@@ -107,14 +107,13 @@ pub fn plays(round: Round) -> List<Text> {
 pub fn sunrise(tent: Wall, ink: Ink) -> Text {
   var lines: List<Text> = ["", "{wording.clock(tent.step)}. SUNRISE"]
   lines += picture.draw(tent, ink)
-  lines.push("Your fern:       {coverage(tent, :player)}")
-  lines.push("The computer's:  {coverage(tent, :computer)}")
+  lines.push("Your fern:       {coverage(tent.canvas.coverage(:player))}")
+  lines.push("The computer's:  {coverage(tent.canvas.coverage(:computer))}")
   lines.push(verdict(tent.leader()))
   lines.join("\n")
 }
 
-fn coverage(tent: Wall, side: Side) -> Text {
-  squares = tent.canvas.coverage(side)
+fn coverage(squares: Int) -> Text {
   percent = F64(100 * squares) / F64(width * height)
   "{squares.with_noun("square", "squares")}, {percent.to_fixed(1)}% of the wall"
 }
