@@ -6,6 +6,7 @@ import ./picture { Ink }
 import ./screen
 
 pub type Session { night: Game, ink: Ink, has_quit: Bool = false }
+  claim every method { @night.wall.canvas.keeps_ice_of(old @night.wall.canvas) }
 
 pub fn Session.new(take night: Game, ink: Ink = :plain) -> Session { Session { night, ink } }
 
@@ -22,6 +23,13 @@ pub fn Session.look(self) -> Text {
 
 pub fn Session.answer(edit self, line: Str) -> Text {
   require not @is_over()
+
+  // A move always takes the night forward, and no other line changes the wall or a deck.
+  claim if command.parse(line) returns :play(_) {
+    @night.wall.step > old @night.wall.step
+  } else {
+    identical(@night, old @night)
+  }
 
   request = command.parse(line) catch mistake { return mistake.advice }
   match request {

@@ -1,3 +1,7 @@
+import ./rules { Edit, Kind }
+import ./wall { Wall }
+import ./wording
+
 test "the player is asked for a card only while their fern lives" {
   var early_endings = 0
   for seed in 0..20 {
@@ -30,4 +34,29 @@ test "trying a card looks ahead and plays nothing" {
   // A root, 4 squares of stem, two fronds of 4 and two of 2, and 2 needles on each frond.
   expect reply.contains("Ice: you 25, the computer 15.")
   expect duel.night == Game(7, :awake)
+}
+
+fn typed(move: Move) -> Text { "{move.slot + 1} {move.kind.name}" }
+
+fn drawing(tent: Wall) -> Text { picture.draw(tent, :plain).join("\n") }
+
+fn ice(tent: Wall) -> Text {
+  "Ice: you {tent.canvas.coverage(:player)}, the computer {tent.canvas.coverage(:computer)}."
+}
+
+test "a try shows the wall four steps after that card, or at sunrise" (
+  seed: Int,
+  turns: [(Move, Move); 16],
+) {
+  var night = Game(seed, :drowsy)
+  for (tried, played) in turns {
+    var future = copy night.wall
+    future.apply(:player, Edit { card: night.player_hand()[tried.slot], kind: tried.kind })
+    for _ in 0..min(4, 16 - night.wall.step) { future.grow() }
+
+    var duel = Session(night)
+    expect duel.answer("try {typed(tried)}").cut_text(" then at ").1
+      == "{wording.clock(future.step)}:\n{drawing(future)}\n{ice(future)} You haven't played yet."
+    _ = night.play(played)
+  }
 }
