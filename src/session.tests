@@ -1,3 +1,4 @@
+import ./canvas { Side }
 import ./rules { Edit, Kind }
 import ./wall { Wall }
 import ./wording
@@ -59,4 +60,55 @@ test "a try shows the wall four steps after that card, or at sunrise" (
       == "{wording.clock(future.step)}:\n{drawing(future)}\n{ice(future)} You haven't played yet."
     _ = night.play(played)
   }
+}
+
+fn announcement(who: Str, played: Edit?) -> Text {
+  if played is some(change) { "{who} {wording.edit_name(change)}.\n" } else { "" }
+}
+
+fn check_turn(shown: Str, night: Game) {
+  tent = night.wall
+  expect shown.contains(", step {tent.step + 1} of 16. {ice(tent)}\n{drawing(tent)}\n")
+  for kind in Kind.all {
+    cells = Side.all.map(side => {
+      living = tent.fern(side).tips.count(tip => tip.kind == kind)
+      "{living} {wording.summary(tent.fern(side).rules.rule(kind), tent.step)}"
+    })
+
+    expect shown.lines()
+      .any(line => line.words().list().join(" ") == "{kind.name}s {cells.join(" ")}")
+  }
+
+  for slot, card in night.player_hand() {
+    expect shown.contains("\n  {slot + 1}  {wording.card_name(card)} ")
+  }
+}
+
+test "each reply names every card that was played, and shows where that led" (
+  seed: Int,
+  moves: [Move; 16],
+) {
+  var night = Game(seed, :drowsy), duel = Session(Game(seed, :drowsy))
+  for move in moves {
+    round = night.play(move)
+    var told =
+      announcement("You play", round.player) + announcement("The computer plays", round.computer)
+    if night.wall.fern(:player).tips.is_empty() and night.wall.step < 16 {
+      told += "Your last tip has died, and the night goes on without you.\n"
+      while night.wall.step < 16 {
+        told += announcement("The computer plays", night.play(none).computer)
+      }
+    }
+
+    reply = duel.answer(typed(move))
+    expect reply == told + duel.look()
+    expect duel.night == night
+    if night.wall.is_sunrise() { return }
+    check_turn(duel.answer("look"), night)
+  }
+}
+
+test "help prints the rules" {
+  var duel = Session(Game(7, :awake))
+  expect duel.answer("help").contains("A square that both ferns reach at once goes to neither.")
 }

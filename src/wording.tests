@@ -8,3 +8,16 @@ const busy = Rule { growth: :pause, growth_from: 3, turn: :curl_left, turn_from:
 expect summary(Rule {}, 0) == "creep"
 expect summary(busy, 4) == "pause, left in 1, plume now"
 expect summary(busy, 5) == "creep, left now, plume in 1"
+
+test card_effect {
+  :grow(:dash)       => "grow two squares a step"
+  :grow(:stretch)    => "grow one square a step, and live twice as long"
+  :grow(:pause)      => "stay in place for 2 steps, then grow one square a step"
+  :turn(:straight)   => "stop turning"
+  :turn(:curl_left)  => "turn 45° counterclockwise, now and every 3 steps"
+  :turn(:curl_right) => "turn 45° clockwise, now and every 3 steps"
+  :fork(:feather)    => "fork at 45° to both sides, now and every 4 steps"
+  :fork(:cross)      => "fork at 90° to both sides, now and every 3 steps"
+  :fork(:star)       => "fork at 45° and 90° to both sides, now and every 5 steps"
+  :fork(:split)      => "fork two of their own kind at 45°, now and every 5 steps"
+}
