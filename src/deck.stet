@@ -1,6 +1,6 @@
 // One player's cards.
 import random
-import ./rules { Card, Edit, Kind }
+import ./rules { Card, Edit, Kind, steps_per_night }
 
 pub const hand_size = 4
 
@@ -27,16 +27,34 @@ pub const contents: [(Card, Int)] = [
   (:fork(:split), 3),
 ]
 
+const unshuffled: List<Card> = contents.flat_map(((card, copies)) => List.filled(copies, card))
+
 pub type Deck { pub readonly hand: Hand, pile: List<Card> }
 
+pub spec fn Deck.draws_left(self) -> Int { @pile.size }
+
+// How many copies of this card are still in the hand or the pile.
+pub spec fn Deck.copies(self, card: Card) -> Int { @hand.count_of(card) + @pile.count_of(card) }
+
+// The card that was played has gone, and no other has been gained or lost.
+pub spec fn Deck.has_spent(self, earlier: Deck, played: Card?) -> Bool {
+  every card: Card { @copies(card) == earlier.copies(card) - Int(played == card) }
+}
+
 pub fn Deck.new(edit rng: random.Rng) -> Deck {
-  var cards = contents.flat_map(((card, copies)) => List.filled(copies, card))
+  claim result.draws_left() >= steps_per_night
+
+  var cards = copy unshuffled
   rng.shuffle(edit cards)
   Deck { hand: [cards[0], cards[1], cards[2], cards[3]], pile: cards[hand_size..] }
 }
 
 // Takes a card from the hand, and draws another into its place.
 pub fn Deck.play(edit self, slot: Slot) -> Card {
+  proved require @draws_left() > 0
+  claim result == (old @hand)[slot]
+  claim @has_spent(old self, result)
+
   drawn = @pile.pop() else panic("a deck lasts all night")
   replace(edit @hand[slot], drawn)
 }

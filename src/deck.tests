@@ -14,3 +14,10 @@ test "a deck lasts all night, and deals no card more often than it has it" (
   cards = played + deck.hand + deck.pile
   for (card, copies) in contents { expect cards.count(one => one == card) == copies }
 }
+
+test "a deck has 22 cards, and each is shuffled anew" {
+  var rng = random.new(7)
+  (first, second) = (Deck(edit rng), Deck(edit rng))
+  expect first.hand.size + first.pile.size == 22
+  expect first.hand != second.hand and first.pile != second.pile
+}

@@ -5,12 +5,15 @@ import ./computer { Level }
 import ./deck { Deck, Hand, Move }
 import ./grid { Point, height }
 import ./growth
-import ./rules { Edit }
+import ./rules { Edit, steps_per_night }
 import ./wall { Wall }
 
 pub type Game { pub readonly wall: Wall, level: Level, player_deck: Deck, computer_deck: Deck }
   claim every method { @wall.canvas.keeps_ice_of(old @wall.canvas) }
   claim every method { @level == old @level }
+
+  // Neither deck runs out before sunrise.
+  claim min(@player_deck.draws_left(), @computer_deck.draws_left()) >= steps_per_night - @wall.step
 
 // What each side played. A side whose fern has no living tips plays nothing.
 pub data Round { player: Edit?, computer: Edit? }
@@ -42,7 +45,13 @@ pub fn Game.play(edit self, move: Move?) -> Round {
     == (old self).computer_move().map(own => own.edit_from((old @computer_deck).hand))
   claim result.player == move.map(own => own.edit_from((old @player_deck).hand))
 
-  // It plays for as long as its fern lives, and searches this wall at the night's level.
+  // Each card is spent from the deck of the side that played it.
+  claim if result.player is some(change) { (old @player_deck).hand.has(change.card) }
+  claim if result.computer is some(change) { (old @computer_deck).hand.has(change.card) }
+  claim @player_deck.has_spent(old @player_deck, result.player?.card)
+  claim @computer_deck.has_spent(old @computer_deck, result.computer?.card)
+
+  // The computer plays for as long as its fern lives, and searches this wall at the night's level.
   claim (result.computer is not none) == (old @wall).is_alive(:computer)
   claim before computer.choose(tent, side, hand, level) {
     identical(tent, old @wall)
@@ -87,6 +96,8 @@ pub proof fn hidden_cards_are_ignored(one: Game, other: Game) {
 }
 
 fn spend(edit cards: Deck, move: Move?) -> Edit? {
+  proved require cards.draws_left() > 0
+
   chosen = try move
   Edit { card: cards.play(chosen.slot), kind: chosen.kind }
 }
