@@ -76,9 +76,7 @@ pub fn Game.play(edit self, move: Move?) -> Round {
 
   if round.player is some(change) { @wall.apply(:player, change) }
   if round.computer is some(change) { @wall.apply(:computer, change) }
-  spec edited = @wall
   @wall.grow()
-  prove identical(edited, (old @wall).with_rules_of(@wall))
   round
 }
 

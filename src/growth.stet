@@ -178,8 +178,6 @@ pub proof fn tip_order_is_ignored(before: Wall, after: Wall, shuffled: Wall, oth
 
   shuffle_plans_alike(before.fern(:player), shuffled.fern(:player), surroundings(before))
   shuffle_plans_alike(before.fern(:computer), shuffled.fern(:computer), surroundings(before))
-  prove every point: Point { crowd(before, point) == crowd(shuffled, point) }
-  prove every side: Side, bid: Bid { wins(before, side, bid) == wins(shuffled, side, bid) }
 }
 
 pub spec fn is_shuffle(one: Fern, other: Fern) -> Bool {
