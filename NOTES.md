@@ -13,6 +13,7 @@
 5. Tips die where they meet ice or warm breath, and no ice forms in the warmth.
 6. The computer plays a card from its own hand, and never sees mine.
 7. Sunrise shows each side's true coverage, and the side with more ice wins.
+8. The computer looks as far ahead as its level says, and plans only with the cards that it holds.
 
 ## Other rules
 - The wall is 29 squares by 17, and its roots and breath look the same upside down.
@@ -34,6 +35,7 @@
   tip dies, and the other square still freezes.
 - The two patches of breath stay in place, and swell and shrink every 4 steps. They kill a tip that
   they swell over, and melt no ice.
+- The computer judges a plan by its lead over the other fern, whose rules it takes to stay the same.
 - A side with no living tips plays no more cards. If it's the player, the night runs on to sunrise.
 - Equal coverage is a draw.
 - A mistyped line costs no step. Quitting, or the end of the input, exits with 0 and no result.

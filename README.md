@@ -36,27 +36,44 @@ a square that both ferns reach at once (`><`) goes to neither. More ice at sunri
 
 `--seed` deals the same wall and cards again. `--level` sets how far ahead the computer tests its
 edits: `drowsy` tries one card for 3 steps, `awake` (the default) two cards for 4, and `sharp` three
-for 7. It suits a UTF-8 terminal of 80 by 35, and uses color there unless `NO_COLOR` is set.
+for 7. It suits a UTF-8 terminal of 80 by 37, and uses color there unless `NO_COLOR` is set.
 
 Guard your stems: they're the only tips that last, and only a split makes more.
 
 ## What's proved
+**Growth.** src/growth.stet says what one step has to do, and every round is proved to do it.
 - Ice never changes once it has formed, and nor does a contested square.
-- A bare square that both ferns touch in a step goes to neither, and one that only one fern touches
-  goes to that fern, in whatever order the touches come.
-- A tip only grows into bare squares. Where the breath is warm in a step, no ice forms and no tip is
-  left alive.
-- A card's rule is due in the very step that it's played. It leaves the other kinds' rules, the
-  other fern and the ice alone.
-- Each side's card comes from its own hand. The computer's choice doesn't depend on your hand, on
-  the card that you play in that step, or on the order of either pile.
-- The winner is the side with the higher count of ice.
+- A bare square freezes if an unblocked tip or fork reaches it, and only then. It goes to that tip's
+  fern, or to neither if both ferns reach it.
+- A tip that meets ice, the edge, warm breath or another tip is gone. Every other lives on until it's
+  spent, and stands on its own fern's ice.
+- Where the breath is warm in a step, no ice forms and no tip is left alive.
+- All tips grow against the wall as it was when the step began. Their order changes no square's owner
+  and no tip's fate.
 
-## What's only tested
-- Which squares the rules send each tip to, that tips which meet or are blocked die, and the count
-  of ice. Whole nights are compared with a separate, plain model, and replayed with the tips shuffled
-  and with the sides swapped.
-- That a round makes just its two edits before the ferns grow.
-- How well the computer plays, reading commands, and all that's printed.
+**Cards.**
+- Both of a round's cards are in force when the ferns grow in that round, for every tip of the kind
+  that each was played on. No other rule changes, and a card places no ice.
+- Each side's card comes from its own hand, and is spent. Neither deck runs out before sunrise.
+- A line that's read as a move takes the night forward. No other line changes the wall or a deck.
 
-That a deck lasts the night, and that nothing grows after sunrise, are checked at run time.
+**The computer.**
+- Its choice doesn't depend on your hand, on the card that you play in that step, or on the order of
+  either pile.
+- It plays in each round that its fern begins alive. Its search is given that round's wall, its own
+  hand and the level that the game was made with.
+
+**Sunrise.** A side's count is the number of squares with its ice, and the higher count wins.
+
+## Where the proofs stop
+- The claims on growth use the game's own directions and warm patches, and its own reading of a rule:
+  the pace, angles, rhythms and lifetimes, and what kind of tip a fork makes. They don't rule out a
+  tip being listed twice, or say how the night starts. Tests cover these by comparing whole nights
+  with a separate, plain model, and by replaying them with the sides swapped.
+- The search is proved never to try a card that it has marked as used. That it finds the best plan
+  for its level, and that this move is the one played, are only tested, against a separate, plain
+  search. So is that each level usually beats the one below.
+- Reading options and commands, shuffling, and all that's printed are only tested. The tests check
+  each square of the picture, the cards that are announced, the wall that `try` shows, every possible
+  percentage and each verdict.
+- That nothing grows after sunrise is checked at run time. The game isn't proved free of panics.
