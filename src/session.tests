@@ -18,6 +18,12 @@ test "the player is asked for a card only while their fern lives" {
   expect early_endings > 0
 }
 
+test "no card is asked for once the breath has swelled over the last tip" {
+  var duel = Session(Game(825, :awake))
+  for line in ["3f", "4n", "1f", "3f", "1n"] { _ = duel.answer(line) }
+  expect duel.answer("2s").contains("Your last tip has died")
+}
+
 test "a turn shows both plays, both ferns' rules and the player's hand" {
   var duel = Session(Game(7, :awake))
   expect duel.look().contains("\n  1  plume       fork at 45°")

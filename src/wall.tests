@@ -88,6 +88,14 @@ test "breath that swells over a waiting tip kills it, but melts nothing" {
   expect wall.canvas.coverage(:player) == 1
 }
 
+test "a tip dies as soon as the breath swells over it, even if its way is clear" {
+  var wall = wall_with([tip(:stem, 20, 1, :south_west)])
+  wall.grow()
+  expect wall.canvas.at(point(19, 2)) is :ice(:player, _)
+  expect wall.breath.warms(point(19, 2), wall.step)
+  expect wall.places(:player) == []
+}
+
 test "a needle is spent after three steps, or six if it's stretched" {
   (growth, length) = each((rules.Growth.creep, 3), (rules.Growth.stretch, 6))
   var wall = wall_with([tip(:needle, 0, 8, :east)])
