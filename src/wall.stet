@@ -19,6 +19,9 @@ pub type Wall {
   claim every tip in @player.tips { @canvas.at(tip.at) is :ice(:player, :line(_)) }
   claim every tip in @computer.tips { @canvas.at(tip.at) is :ice(:computer, :line(_)) }
 
+  // Nor is one ever alive in warm breath.
+  claim every tip in @player.tips + @computer.tips { not @breath.warms(tip.at, @step) }
+
 // The player's fern starts on the left edge, and the computer's opposite it.
 pub fn Wall.new(root_row: Row, warmth: Breath) -> Wall {
   left = Point { x: 0, y: root_row }

@@ -169,6 +169,27 @@ test "a night matches the plain model at every step" (row: Row, center: Point, n
   }
 }
 
+test "every living tip that's told to grow does, if its way is clear" (
+  warmth: Breath,
+  night: Night,
+) {
+  var wall = Wall(8, warmth)
+  for (ours, theirs) in night {
+    for side in Side.all {
+      for one in wall.fern(side).tips {
+        ahead = wall.canvas.opening(one.at, one.heading) else continue
+        var told = copy wall
+        told.apply(side, Edit { card: :turn(:straight), kind: one.kind })
+        told.apply(side, Edit { card: :grow(:dash), kind: one.kind })
+        told.grow()
+        expect (told.canvas.at(ahead) is :bare) == warmth.warms(ahead, wall.step)
+      }
+    }
+
+    wall.play_both(ours, theirs)
+  }
+}
+
 test "the order of the tips makes no difference" (warmth: Breath, night: Night, seed: u32) {
   var wall = Wall(8, warmth), shuffled = Wall(8, warmth), rng = random.new(seed)
   for (ours, theirs) in night {
