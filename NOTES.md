@@ -33,8 +33,8 @@
 - Tips of one fern that reach the same square all die, and the square is that fern's.
 - A dash touches both of its squares at the same moment. If another tip touches either, the dashing
   tip dies, and the other square still freezes.
-- The two patches of breath stay in place, and swell and shrink every 4 steps. They kill a tip that
-  they swell over, and melt no ice.
+- The two patches of breath stay in place, and swell and shrink every 4 steps. They do so as a step
+  ends, kill at once any tip that they swell over, and melt no ice.
 - The computer judges a plan by its lead over the other fern, whose rules it takes to stay the same.
 - A side with no living tips plays no more cards. If it's the player, the night runs on to sunrise.
 - Equal coverage is a draw.

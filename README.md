@@ -47,7 +47,8 @@ Guard your stems: they're the only tips that last, and only a split makes more.
   fern, or to neither if both ferns reach it.
 - A tip that meets ice, the edge, warm breath or another tip is gone. Every other lives on until it's
   spent, and stands on its own fern's ice.
-- Where the breath is warm in a step, no ice forms and no tip is left alive.
+- Where the breath is warm in a step, no ice forms. No tip is ever alive in it, even just
+  after it swells.
 - All tips grow against the wall as it was when the step began. Their order changes no square's owner
   and no tip's fate.
 

@@ -26,6 +26,12 @@ pub spec fn Shoot.is_clear(self, around: Surroundings) -> Bool {
     and not (@tip is some(tip) and around.is_warm(tip.at))
 }
 
+// Its tip stays where it started, or ends on a square that it touches.
+pub spec fn Shoot.is_rooted(self, start: Point) -> Bool {
+  tip = @tip else return true
+  tip.at == start or any touch in @touches { touch.at == tip.at }
+}
+
 spec fn Shoot.hits(self, point: Point) -> Int { @touches.count(touch => touch.at == point) }
 
 pub spec fn Shoot.bid(self) -> Bid? {
@@ -40,7 +46,12 @@ pub spec fn has_bid(shoots: [Shoot], bid: Bid) -> Bool {
 pub spec fn hits(shoots: [Shoot], point: Point) -> Int { shoots.sum(shoot => shoot.hits(point)) }
 
 pub fn Fern.shoots(self, around: Surroundings) -> List<Shoot> {
+  proved require every tip in @tips { not around.is_warm(tip.at) }
   claim every shoot in result { shoot.is_clear(around) }
+  claim every shoot in result {
+    any tip in @tips { shoot.is_rooted(tip.at) }
+  }
+
   claim every point: Point { hits(result, point) == growth.arrivals(self, point, around) } by {
     sum_of_parts(@tips, tip => shoots_of(tip, @rules, around), shoot => shoot.hits(point))
   }
@@ -51,8 +62,8 @@ pub fn Fern.shoots(self, around: Surroundings) -> List<Shoot> {
 }
 
 fn shoots_of(tip: Tip, book: Rulebook, around: Surroundings) -> List<Shoot> {
-  claim every shoot in result { shoot.is_clear(around) }
-  claim if around.is_warm(tip.at) { result.is_empty() }
+  claim around.is_warm(tip.at) or every shoot in result { shoot.is_clear(around) }
+  claim every shoot in result { shoot.is_rooted(tip.at) }
   claim every point: Point {
     hits(result, point) == growth.arrivals_from(tip, book.rule(tip.kind), point, around)
   }
@@ -61,7 +72,6 @@ fn shoots_of(tip: Tip, book: Rulebook, around: Surroundings) -> List<Shoot> {
     has_bid(result, bid) == growth.makes(tip, book.rule(tip.kind), bid, around)
   }
 
-  if around.is_warm(tip.at) { return [] }
   rule = book.rule(tip.kind)
   heading = tip.heading.turned(rule.bend(around.step))
   lifetime = rule.lifetime(tip.kind)
@@ -92,8 +102,8 @@ fn shoots_of(tip: Tip, book: Rulebook, around: Surroundings) -> List<Shoot> {
 }
 
 fn advance(tip: Tip, pace: Size, lifetime: Int?, around: Surroundings) -> Shoot {
-  proved require not around.is_warm(tip.at), pace <= 2
-  claim result.is_clear(around)
+  proved require pace <= 2
+  claim around.is_warm(tip.at) or result.is_clear(around)
   claim every point: Point {
     result.hits(point) == Int(growth.passes(tip.at, tip.heading, pace, point, around))
   }
@@ -173,6 +183,15 @@ pub fn survivors(shoots: [Shoot], side: Side, frozen: Canvas) -> List<Tip> {
     is_alone = shoot.touches.all(touch => frozen.at(touch.at) == :ice(side, :line(touch.heading)))
     if is_alone { shoot.tip } else { none }
   })
+}
+
+// Returns the tips that the breath doesn't reach at this step.
+pub fn in_the_cold(tips: [Tip], warmth: Breath, step: Step) -> List<Tip> {
+  claim every tip: Tip {
+    result.has(tip) == (tips.has(tip) and not warmth.warms(tip.at, step))
+  }
+
+  tips.filter(tip => not warmth.warms(tip.at, step))
 }
 
 proof fn sum_of_parts<T: Exact, U: Exact>(

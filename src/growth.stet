@@ -3,7 +3,7 @@
 import ./canvas { Side, Square, is_fair }
 import ./fern { Fern, Surroundings, Tip }
 import ./grid { Angle, Heading, Point }
-import ./rules { Kind, Rule }
+import ./rules { Kind, Rule, Step }
 import ./wall { Wall }
 
 // `after` is what `before` becomes in one step.
@@ -60,7 +60,6 @@ pub spec fn forks_into(
 pub spec fn arrivals_from(tip: Tip, rule: Rule, point: Point, around: Surroundings) -> Int {
   claim result >= 0
 
-  if around.breath.warms(tip.at, around.step) { return 0 }
   heading = tip.heading.turned(rule.bend(around.step))
   own = Int(passes(tip.at, heading, rule.pace(around.step), point, around))
   if not rule.is_forking(around.step) { return own }
@@ -123,9 +122,8 @@ pub spec fn fork_bid(
     and bid.second is none
 }
 
-// The tip makes this bid, for itself or for a fork. One that stands in the warmth makes none.
+// The tip makes this bid, for itself or for a fork.
 pub spec fn makes(tip: Tip, rule: Rule, bid: Bid, around: Surroundings) -> Bool {
-  if around.breath.warms(tip.at, around.step) { return false }
   heading = tip.heading.turned(rule.bend(around.step))
   own_bid(Tip { ..tip, heading }, rule.pace(around.step), rule.lifetime(tip.kind), bid, around)
     or (rule.is_forking(around.step) and any angle in rule.fork.angles {
@@ -151,13 +149,18 @@ pub spec fn wins(before: Wall, side: Side, bid: Bid) -> Bool {
     and not (bid.second is some(second) and crowd(before, second) > 1)
 }
 
+// The breath doesn't swell over this tip as the step ends.
+pub spec fn stays_cold(before: Wall, tip: Tip) -> Bool {
+  Step.of(before.step + 1) is some(next) and not before.breath.warms(tip.at, next)
+}
+
 // Every tip that met nothing lives on, and every other is gone.
 pub spec fn has_right_tips(before: Wall, side: Side, living: [Tip]) -> Bool {
   (every bid: Bid {
-    if wins(before, side, bid) { living.has(bid.tip) }
+    if wins(before, side, bid) and stays_cold(before, bid.tip) { living.has(bid.tip) }
   })
     and every tip in living {
-      any bid: Bid { bid.tip == tip and wins(before, side, bid) }
+      stays_cold(before, tip) and any bid: Bid { bid.tip == tip and wins(before, side, bid) }
     }
 }
 

@@ -39,6 +39,7 @@ pub fn Model.new(row: Int, mouth: (Int, Int)) -> Model {
     model.habits[(side, :needle)] = Habit {}
   }
 
+  model.breathe()
   model
 }
 
@@ -81,6 +82,8 @@ fn rotated(way: (Int, Int), eighths: Int) -> (Int, Int) {
 fn Model.is_warm(self, at: (Int, Int)) -> Bool {
   @mouths.any(((x, y)) => (x - at.0).pow(2) + (y - at.1).pow(2) <= [1, 2, 5, 2][@step % 4])
 }
+
+fn Model.breathe(edit self) { @tips = @tips.filter(tip => not @is_warm(tip.at)) }
 
 // The free squares in a straight line, up to `length` of them.
 fn Model.path(self, from: (Int, Int), way: (Int, Int), length: Int) -> List<(Int, Int)> {
@@ -127,7 +130,7 @@ fn Model.attempts(self, tip: Tip) -> List<Attempt> {
 }
 
 pub fn Model.grow(edit self) {
-  all = @tips.filter(tip => not @is_warm(tip.at)).flat_map(tip => @attempts(tip))
+  all = @tips.flat_map(tip => @attempts(tip))
   @tips = []
   for attempt in all {
     for at in attempt.path {
@@ -146,4 +149,5 @@ pub fn Model.grow(edit self) {
   }
 
   @step += 1
+  @breathe()
 }

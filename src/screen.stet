@@ -38,8 +38,9 @@ pub fn help() -> Text {
     that they dash, and that they'll fork in the step after this one.
 
     A tip dies where it meets any ice, another tip, the edge or warm breath.
-    Breath swells and shrinks every 4 steps, and is drawn as the coming step will
-    find it. A square that both ferns reach at once goes to neither.
+    Breath swells and shrinks every 4 steps, and kills any tip that it swells over.
+    It's drawn as the coming step will find it.
+    A square that both ferns reach at once goes to neither.
 
     {legend}
 

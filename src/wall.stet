@@ -31,13 +31,13 @@ pub fn Wall.new(root_row: Row, warmth: Breath) -> Wall {
   Wall {
     canvas: roots,
     breath: warmth,
-    player: seedling(left, :east),
-    computer: seedling(right, :west),
+    player: seedling(left, :east, warmth),
+    computer: seedling(right, :west, warmth),
   }
 }
 
-fn seedling(at: Point, heading: Heading) -> Fern {
-  Fern { rules: Rulebook(), tips: [Tip { at, heading, kind: :stem }] }
+fn seedling(at: Point, heading: Heading, warmth: Breath) -> Fern {
+  Fern { rules: Rulebook(), tips: fern.in_the_cold([Tip { at, heading, kind: :stem }], warmth, 0) }
 }
 
 pub fn Wall.fern(self, side: Side) -> read Fern {
@@ -109,11 +109,31 @@ pub fn Wall.grow(edit self) {
 
   (ours, theirs) = (@shoots(:player), @shoots(:computer))
   @canvas.freeze(fern.touches(ours), fern.touches(theirs))
-  @player.tips = fern.survivors(ours, :player, @canvas)
-  @computer.tips = fern.survivors(theirs, :computer, @canvas)
-  proof winners_survive(old self, :player, ours, @canvas, @player.tips)
-  proof winners_survive(old self, :computer, theirs, @canvas, @computer.tips)
+  proof lone_touches_show(
+    old self,
+    :player,
+    ours,
+    fern.touches(ours),
+    fern.touches(theirs),
+    @canvas,
+  )
+  proof lone_touches_show(
+    old self,
+    :computer,
+    theirs,
+    fern.touches(theirs),
+    fern.touches(ours),
+    @canvas,
+  )
+  our_tips = fern.survivors(ours, :player, @canvas)
+  their_tips = fern.survivors(theirs, :computer, @canvas)
+  proof winners_survive(old self, :player, ours, @canvas, our_tips)
+  proof winners_survive(old self, :computer, theirs, @canvas, their_tips)
+
+  // The breath swells or shrinks with the step, before anyone chooses another card.
   @step += 1
+  @player.tips = fern.in_the_cold(our_tips, @breath, @step)
+  @computer.tips = fern.in_the_cold(their_tips, @breath, @step)
   prove growth.has_right_ice(old self, self)
 }
 
@@ -125,8 +145,40 @@ pub fn Wall.grow_for(edit self, steps: Int) {
   }
 }
 
+// A shoot leaves its own line on a square if no other tip arrives there, and only then.
+proof fn lone_touches_show(
+  before: Wall,
+  side: Side,
+  shoots: [Shoot],
+  own: [Touch],
+  others: [Touch],
+  frozen: Canvas,
+) {
+  require frozen.marks_lone_touches(before.canvas, side, own, others)
+  require every shoot in shoots {
+    every touch in shoot.touches { own.has(touch) and before.canvas.at(touch.at) is :bare }
+  }
+
+  require every point: Point {
+    own.count(one => one.at == point) + others.count(one => one.at == point)
+      == growth.crowd(before, point)
+  }
+
+  claim every shoot in shoots {
+    every touch in shoot.touches {
+      (frozen.at(touch.at) == :ice(side, :line(touch.heading)))
+        == (growth.crowd(before, touch.at) <= 1)
+    }
+  }
+}
+
 // The code tells who met whom from the frozen canvas. That agrees with counting the arrivals.
 proof fn winners_survive(before: Wall, side: Side, shoots: [Shoot], frozen: Canvas, living: [Tip]) {
+  require not before.is_sunrise(), frozen.keeps_ice_of(before.canvas)
+  require every shoot in shoots {
+    any tip in before.fern(side).tips { shoot.is_rooted(tip.at) }
+  }
+
   require fern.are_survivors(living, shoots, side, frozen)
   require every bid: Bid {
     fern.has_bid(shoots, bid)
@@ -140,7 +192,12 @@ proof fn winners_survive(before: Wall, side: Side, shoots: [Shoot], frozen: Canv
     }
   }
 
-  claim growth.has_right_tips(before, side, living)
+  claim every tip in living { frozen.at(tip.at) is :ice(owner, :line(_)) and owner == side }
+  claim growth.has_right_tips(
+    before,
+    side,
+    fern.in_the_cold(living, before.breath, before.step + 1),
+  )
 
   prove every shoot in shoots {
     if shoot.bid() is some(bid) {

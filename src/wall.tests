@@ -80,9 +80,9 @@ test "a tip that grows into breath dies, and leaves no ice there" {
 }
 
 test "breath that swells over a waiting tip kills it, but melts nothing" {
-  var wall = wall_with([tip(:stem, 19, 2, :west)])
-  wall.play(:grow(:pause), :stem)
-  expect wall.places(:player) == [point(19, 2)]
+  var wall = wall_with([tip(:needle, 18, 2, :west)])
+  wall.play(:grow(:pause), :needle)
+  expect wall.places(:player) == [point(18, 2)]
   wall.grow()
   expect wall.places(:player) == []
   expect wall.canvas.coverage(:player) == 1
