@@ -33,6 +33,15 @@ test "a turn shows both plays, both ferns' rules and the player's hand" {
   expect reply.contains("\n  1  split ")
 }
 
+test "the table of rules fits the terminal when both ferns are busy" {
+  var duel = Session(Game(2787, :awake))
+  for line in "1s 4f 3s 1f 1f 3s 1n 3s 3s".words() { _ = duel.answer(line) }
+  shown = duel.look()
+  expect shown.contains("10 stretch, right in 1, feather in 2")
+  expect shown.contains("14 stretch, right in 1, feather in 2")
+  for line in shown.lines() { expect line.char_count() <= 80 }
+}
+
 test "trying a card looks ahead and plays nothing" {
   var duel = Session(Game(7, :awake))
   reply = duel.answer("try 1 s")
