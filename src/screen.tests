@@ -1,5 +1,6 @@
 import ./breath { Breath }
 import ./grid { Point }
+import ./rules { Fork, Growth, Rule, Turn }
 
 test coverage {
   1   => "1 square, 0.2% of the wall"
@@ -34,4 +35,48 @@ test "sunrise names the winner, or a draw" {
   expect lines[21] == "Your fern:       {coverage(tent.canvas.coverage(:player))}"
   expect lines[22] == "The computer's:  {coverage(tent.canvas.coverage(:computer))}"
   expect lines[23].ends_with(ending)
+}
+
+fn check_width(shown: Str) {
+  for line in shown.lines() { expect line.char_count() <= 80 }
+}
+
+test "every screen fits in 80 columns" (seed: Int, tent: Wall, hand: Hand, change: Edit) {
+  check_width(welcome(seed))
+  check_width(help())
+  check_width(turn(tent, hand, :plain))
+  check_width(preview(tent, change, :plain))
+  check_width(sunrise(tent, :plain))
+}
+
+// A cell of each length that any rule can give, with up to a tip on every square.
+fn rule_cells() -> List<Text> {
+  var by_size = Map<Int, Text>()
+  for growth in Growth.all {
+    for bend in Turn.all {
+      for fork in Fork.all {
+        for step in 0..steps_per_night {
+          for living in [0, 10, width * height] {
+            cell = "{living} {wording.summary(Rule { growth, turn: bend, fork }, step)}"
+            by_size[cell.size] = cell
+          }
+        }
+      }
+    }
+  }
+
+  by_size.values()
+}
+
+test "any two rules fit in 80 columns, each under its heading" {
+  heading = rule_row("", "Y", "C")
+  cells = rule_cells()
+  for ours in cells {
+    for theirs in cells {
+      row = rule_row("needles", ours, theirs)
+      check_width(row)
+      expect row.find_bytes(ours) == heading.find('Y')
+      expect row.lines().last()?.strip_suffix(theirs)?.size == heading.find('C')
+    }
+  }
 }
