@@ -37,5 +37,6 @@
   ends, kill at once any tip that they swell over, and melt no ice.
 - The computer judges a plan by its lead over the other fern, whose rules it takes to stay the same.
 - A side with no living tips plays no more cards. If it's the player, the night runs on to sunrise.
+- If the player's rule is too long for its column in the table, the computer's goes on the next line.
 - Equal coverage is a draw.
 - A mistyped line costs no step. Quitting, or the end of the input, exits with 0 and no result.

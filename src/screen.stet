@@ -85,8 +85,17 @@ fn score(tent: Wall) -> Text {
   "Ice: you {tent.canvas.coverage(:player)}, the computer {tent.canvas.coverage(:computer)}."
 }
 
+// This leaves room for the longest rule on a line of 80.
+const computer_column = 43
+
+// If the player's rule runs into the computer's column, the computer's goes on the next line.
 fn rule_row(label: Str, ours: Str, theirs: Str) -> Text {
-  "{label.pad_end(7)} {ours.pad_end(35)} {theirs}"
+  left = "{label.pad_end(7)} {ours}"
+  if left.size < computer_column {
+    "{left.pad_end(computer_column)}{theirs}"
+  } else {
+    "{left}\n{" ".repeat(computer_column)}{theirs}"
+  }
 }
 
 fn habits(tent: Wall, side: Side, kind: Kind) -> Text {

@@ -29,7 +29,7 @@ test "a turn shows both plays, both ferns' rules and the player's hand" {
   expect duel.look().contains("\n  1  plume       fork at 45°")
   reply = duel.answer("1 s")
   expect reply.starts_with("You play plume on stems.\nThe computer plays split on stems.\n")
-  expect reply.contains("\nstems   1 creep, plume in 1                 3 creep, split in 4\n")
+  expect reply.contains("\nstems   1 creep, plume in 1                3 creep, split in 4\n")
   expect reply.contains("\n  1  split ")
 }
 
@@ -84,14 +84,17 @@ fn announcement(who: Str, played: Edit?) -> Text {
 fn check_turn(shown: Str, night: Game) {
   tent = night.wall
   expect shown.contains(", step {tent.step + 1} of 16. {ice(tent)}\n{drawing(tent)}\n")
+
+  // A long row of the table goes on to a second line, which is indented further than the hand.
+  joined = shown.replace("\n   ", " ")
+  rows = joined.lines()
   for kind in Kind.all {
     cells = Side.all.map(side => {
       living = tent.fern(side).tips.count(tip => tip.kind == kind)
       "{living} {wording.summary(tent.fern(side).rules.rule(kind), tent.step)}"
     })
 
-    expect shown.lines()
-      .any(line => line.words().list().join(" ") == "{kind.name}s {cells.join(" ")}")
+    expect rows.any(row => row.words().list().join(" ") == "{kind.name}s {cells.join(" ")}")
   }
 
   for slot, card in night.player_hand() {

@@ -22,6 +22,9 @@ pub type Wall {
   // Nor is one ever alive in warm breath.
   claim every tip in @player.tips + @computer.tips { not @breath.warms(tip.at, @step) }
 
+  // No tip is older than the night.
+  claim every tip in @player.tips + @computer.tips { tip.age <= @step }
+
 // The player's fern starts on the left edge, and the computer's opposite it.
 pub fn Wall.new(root_row: Row, warmth: Breath) -> Wall {
   left = Point { x: 0, y: root_row }
@@ -193,6 +196,7 @@ proof fn winners_survive(before: Wall, side: Side, shoots: [Shoot], frozen: Canv
   }
 
   claim every tip in living { frozen.at(tip.at) is :ice(owner, :line(_)) and owner == side }
+  claim every tip in living { tip.age <= before.step + 1 }
   claim growth.has_right_tips(
     before,
     side,
