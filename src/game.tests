@@ -52,3 +52,21 @@ test "the computer plays what a search at the night's level finds" {
     expect night.play(none).computer == Edit { card: hand[best.slot], kind: best.kind }
   }
 }
+
+test "the computer plays on without a stem, and without a rival, until its last tip dies" {
+  var stemless_rounds = 0, lone_rounds = 0
+  for seed in 0..20 {
+    var night = Game(seed, :drowsy)
+    while not night.wall.is_sunrise() {
+      tips = night.wall.fern(:computer).tips
+      is_alone = night.wall.fern(:player).tips.is_empty()
+      has_played = night.play(Move { slot: 0, kind: :stem }).computer is not none
+      expect has_played == (tips.size > 0)
+
+      if has_played and tips.all(tip => tip.kind is not :stem) { stemless_rounds += 1 }
+      if has_played and is_alone { lone_rounds += 1 }
+    }
+  }
+
+  expect stemless_rounds > 0 and lone_rounds > 0
+}

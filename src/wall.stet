@@ -50,7 +50,12 @@ pub fn Wall.fern(self, side: Side) -> read Fern {
   }
 }
 
-pub fn Wall.is_alive(self, side: Side) -> Bool { not @fern(side).tips.is_empty() }
+pub fn Wall.is_alive(self, side: Side) -> Bool {
+  // One tip of any kind is enough, whatever has become of the other fern.
+  claim result == if side is :player { @player.tips.size > 0 } else { @computer.tips.size > 0 }
+
+  not @fern(side).tips.is_empty()
+}
 
 pub fn Wall.is_sunrise(self) -> Bool { @step == steps_per_night }
 
