@@ -56,13 +56,14 @@ Guard your stems: they're the only tips that last, and only a split makes more.
 - Both of a round's cards are in force when the ferns grow in that round, for every tip of the kind
   that each was played on. No other rule changes, and a card places no ice.
 - Each side's card comes from its own hand, and is spent. Neither deck runs out before sunrise.
-- A line that's read as a move takes the night forward. No other line changes the wall or a deck.
+- A line that's read as a move plays that move, and takes the night forward. No other line changes
+  the wall or a deck. You only miss a round once your fern has no tips.
 
 **The computer.**
 - Its choice doesn't depend on your hand, on the card that you play in that step, or on the order of
   either pile.
-- It plays in each round that its fern begins alive. Its search is given that round's wall, its own
-  hand and the level that the game was made with.
+- It plays in each round that its fern begins with a tip. Its search is given that round's wall, its
+  own hand and the level that the game was made with, and it plays the move that the search finds.
 
 **Sunrise.** A side's count is the number of squares with its ice, and the higher count wins.
 
@@ -72,8 +73,8 @@ Guard your stems: they're the only tips that last, and only a split makes more.
   tip being listed twice, or say how the night starts. Tests cover these by comparing whole nights
   with a separate, plain model, and by replaying them with the sides swapped.
 - The search is proved never to try a card that it has marked as used. That it finds the best plan
-  for its level, and that this move is the one played, are only tested, against a separate, plain
-  search. So is that each level usually beats the one below.
+  for its level is only tested, against a separate, plain search. So is that each level usually beats
+  the one below.
 - Reading options and commands, shuffling, and all that's printed are only tested. The tests check
   each square of the picture, the cards that are announced, the wall that `try` shows, every possible
   percentage and each verdict.

@@ -1,6 +1,7 @@
 // One night's duel: the wall, and the two decks that are hidden from each other.
 import random
 import ./breath { Breath }
+import ./canvas { Side }
 import ./computer { Level }
 import ./deck { Deck, Hand, Move }
 import ./grid { Point, height }
@@ -60,6 +61,11 @@ pub fn Game.play(edit self, move: Move?) -> Round {
       and level == old @level
   }
 
+  // It plays the move that the search found.
+  claim if result.computer is some(change) {
+    last computer.choose returned found and change == found.edit_from((old @computer_deck).hand)
+  }
+
   // The cards that are announced are the only edits, and the ferns grow by the edited rules.
   spec earlier = old @wall
   claim @wall.fern(:player).rules
@@ -67,6 +73,9 @@ pub fn Game.play(edit self, move: Move?) -> Round {
   claim @wall.fern(:computer).rules
     .is_edit_of(earlier.fern(:computer).rules, result.computer, earlier.step)
   claim growth.is_step(earlier.with_rules_of(@wall), @wall)
+
+  // A fern that has died stays dead.
+  claim every side: Side { earlier.is_alive(side) or not @wall.is_alive(side) }
 
   reply = @computer_move()
   round = Round {

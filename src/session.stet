@@ -31,6 +31,16 @@ pub fn Session.answer(edit self, line: Str) -> Text {
     identical(@night, old @night)
   }
 
+  // The move that's typed is the one that's played, and the player only misses a round once their
+  // fern has died.
+  claim before Game.play(night, played) {
+    if night.wall.step == old @night.wall.step {
+      command.parse(line) returns :play(typed) and played == typed
+    } else {
+      played is none and not night.wall.is_alive(:player)
+    }
+  }
+
   request = command.parse(line) catch mistake { return mistake.advice }
   match request {
     :play(move) => @play(move)
@@ -52,7 +62,11 @@ fn Session.play(edit self, move: Move) -> Text {
   // No card can help a fern that has no tips, so the player isn't asked for any more.
   if not @night.wall.is_alive(:player) and not @is_over() {
     lines.push("Your last tip has died, and the night goes on without you.")
-    while not @is_over() { lines += screen.plays(@night.play(none)) }
+    while not @is_over() {
+      invariant @night.wall.step > old @night.wall.step and not @night.wall.is_alive(:player)
+
+      lines += screen.plays(@night.play(none))
+    }
   }
 
   lines.push(@look())
