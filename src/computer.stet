@@ -42,6 +42,8 @@ data Search { side: Side, hand: Hand, level: Level }
 
 // The best score that can follow from this move, when the `used` cards were played before it.
 fn Search.value(self, before: Wall, move: Move, used: [Slot]) -> Int {
+  require not before.is_sunrise()
+
   // No plan plays one card twice.
   proved require not used.has(move.slot)
 

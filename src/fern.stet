@@ -122,7 +122,7 @@ fn advance(tip: Tip, pace: Size, lifetime: Int?, around: Surroundings) -> Shoot 
     touches.push(Touch { at, heading: tip.heading })
   }
 
-  age = tip.age + 1
+  age = tip.age.checked_add(1) else panic("no tip is older than the night")
   is_spent = lifetime is some(limit) and age >= limit
   Shoot { touches, tip: if is_spent { none } else { Tip { ..tip, at, age } } }
 }

@@ -90,6 +90,8 @@ pub fn Game.play(edit self, move: Move?) -> Round {
 }
 
 fn Game.computer_move(self) -> Move? {
+  require not @wall.is_sunrise()
+
   if not @wall.is_alive(:computer) { return none }
   computer.choose(@wall, :computer, @computer_deck.hand, @level)
 }
@@ -97,7 +99,7 @@ fn Game.computer_move(self) -> Move? {
 // Neither the player's hand nor the order of either pile affects the computer's move.
 pub proof fn hidden_cards_are_ignored(one: Game, other: Game) {
   require identical(one.wall, other.wall), one.level == other.level
-  require one.computer_deck.hand == other.computer_deck.hand
+  require one.computer_deck.hand == other.computer_deck.hand, not one.wall.is_sunrise()
 
   claim one.computer_move() == other.computer_move()
 }

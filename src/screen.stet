@@ -123,7 +123,7 @@ pub fn sunrise(tent: Wall, ink: Ink) -> Text {
   lines.join("\n")
 }
 
-fn coverage(squares: Int) -> Text {
+fn coverage(squares: Size) -> Text {
   percent = F64(100 * squares) / F64(width * height)
   "{squares.with_noun("square", "squares")}, {percent.to_fixed(1)}% of the wall"
 }

@@ -57,6 +57,8 @@ pub fn Session.quit(edit self) -> Text {
 }
 
 fn Session.play(edit self, move: Move) -> Text {
+  require not @is_over()
+
   var lines = screen.plays(@night.play(move))
 
   // No card can help a fern that has no tips, so the player isn't asked for any more.
