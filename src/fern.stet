@@ -87,13 +87,6 @@ fn shoots_of(tip: Tip, book: Rulebook, around: Surroundings) -> List<Shoot> {
             + growth.forks_into(tip.at, heading, rule.fork.angles[..done], point, around)
       }
 
-      invariant every bid: Bid {
-        has_bid(shoots, bid)
-          == (has_bid(unforked, bid) or any one in rule.fork.angles[..done] {
-            growth.fork_bid(tip.at, heading.turned(one), rule.child(tip.kind), bid, around)
-          })
-      }
-
       shoots.push(branch(tip.at, heading.turned(angle), rule.child(tip.kind), around))
     }
   }
