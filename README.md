@@ -78,5 +78,5 @@ Guard your stems: they're the only tips that last, and only a split makes more.
 - Reading options and commands, shuffling, and all that's printed are only tested. The tests check
   each square of the picture, the cards that are announced, the wall that `try` shows, every possible
   percentage and each verdict.
-- No overflow, bad index or step after sunrise can stop the game. It isn't proved free of all panics,
-  since it keeps four checks of its own, and the search isn't proved to end.
+- Nothing can grow after sunrise, and the game's own code can only panic at its four calls of `panic`.
+  The proofs don't cover those or the libraries, or say that the search ends.
