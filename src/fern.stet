@@ -1,5 +1,6 @@
 // One fern's living tips, and where its rules send them.
 import ./breath { Breath }
+import ./budding { BudCount, buds_per_night }
 import ./canvas { Canvas, Side, Touch }
 import ./grid { Heading, Point }
 import ./growth { Bid }
@@ -9,7 +10,7 @@ import ./rules { Kind, Rulebook, Step }
 // once.
 pub data Tip { at: Point, heading: Heading, kind: Kind, age: Int = 0 }
 
-pub data Fern { rules: Rulebook, tips: List<Tip> }
+pub data Fern { rules: Rulebook, tips: List<Tip>, buds: BudCount = buds_per_night }
 
 // The wall as it is when a step begins. Every tip of both ferns plans against the same one.
 pub data Surroundings { canvas: read Canvas, breath: Breath, step: Step }

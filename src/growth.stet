@@ -14,6 +14,7 @@ pub spec fn is_step(before: Wall, after: Wall) -> Bool {
     and has_right_ice(before, after)
     and every side: Side {
       after.fern(side).rules == before.fern(side).rules
+        and after.fern(side).buds == before.fern(side).buds
         and has_right_tips(before, side, after.fern(side).tips)
     }
 }

@@ -19,6 +19,7 @@ pub type Model {
   pub ice: Map<(Int, Int), Text>,  // "player", "computer" or "seam"
   pub tips: List<Tip>,
   habits: Map<(Side, Kind), Habit> = Map(),
+  budded: List<Side> = [],
   mouths: List<(Int, Int)>,
   step: Int = 0,
 }
@@ -62,6 +63,19 @@ pub fn Model.play(edit self, side: Side, card: Card, kind: Kind) {
     }
     :fork(fork) => (habit.fork, habit.fork_in) = (fork, 0)
   }
+}
+
+pub fn Model.may_bud(self, side: Side, at: (Int, Int)) -> Bool {
+  @budded.count(one => one == side) < 2
+    and not @tips.any(tip => tip.at == at or (tip.side == side and tip.kind is :stem))
+    and @ice.get(at) == side.name
+    and not @is_warm(at)
+}
+
+pub fn Model.bud(edit self, side: Side, at: (Int, Int), way: (Int, Int)) {
+  @budded.push(side)
+  @tips.push(Tip { side, at, way, kind: :stem, age: 0 })
+  @tips.sort_by(tip => Int(tip.side))
 }
 
 table pattern(fork: Fork) -> (List<Int>, Int) {

@@ -1,5 +1,6 @@
-// All that both players can see: the ice, the breath, and each fern's tips and rules.
+// All that both players can see: the ice, the breath, and each fern's tips, rules and buds.
 import ./breath { Breath }
+import ./budding { Bud }
 import ./canvas { Canvas, Side, Touch }
 import ./fern { Fern, Shoot, Surroundings, Tip }
 import ./grid { Heading, Point, Row }
@@ -15,9 +16,14 @@ pub type Wall {
 }
   claim every method { @canvas.keeps_ice_of(old @canvas) }
 
+  // A bud that's spent never comes back.
+  claim every method {
+    @player.buds <= old @player.buds and @computer.buds <= old @computer.buds
+  }
+
   // No tip is ever alive on a contested square, on the other fern's ice or on bare canvas.
-  claim every tip in @player.tips { @canvas.at(tip.at) is :ice(:player, :line(_)) }
-  claim every tip in @computer.tips { @canvas.at(tip.at) is :ice(:computer, :line(_)) }
+  claim every tip in @player.tips { @canvas.at(tip.at) is :ice(:player, _) }
+  claim every tip in @computer.tips { @canvas.at(tip.at) is :ice(:computer, _) }
 
   // Nor is one ever alive in warm breath.
   claim every tip in @player.tips + @computer.tips { not @breath.warms(tip.at, @step) }
@@ -27,6 +33,8 @@ pub type Wall {
 
 // The player's fern starts on the left edge, and the computer's opposite it.
 pub fn Wall.new(root_row: Row, warmth: Breath) -> Wall {
+  claim every side: Side { result.fern(side).buds == 2 }
+
   left = Point { x: 0, y: root_row }
   right = left.opposite()
   var roots = Canvas()
@@ -92,6 +100,28 @@ pub fn Wall.apply(edit self, side: Side, change: Edit) {
     :player => @player.rules.apply(change, @step)
     :computer => @computer.rules.apply(change, @step)
   }
+}
+
+// This wall, with one more stem and one less bud on this side, if the bud is allowed.
+pub spec fn Wall.with_bud(self, side: Side, woken: Bud?) -> Wall {
+  bud = woken else return self
+  if not budding.is_allowed(self, side, bud.at) { return self }
+  stem = Tip { at: bud.at, heading: bud.heading, kind: :stem, age: 0 }
+  plant = Fern { ..@fern(side), tips: @fern(side).tips + [stem], buds: @fern(side).buds - 1 }
+  if side is :player { Wall { ..self, player: plant } } else { Wall { ..self, computer: plant } }
+}
+
+pub fn Wall.wake(edit self, side: Side, bud: Bud) {
+  proved require budding.is_allowed(self, side, bud.at)
+  claim identical(self, (old self).with_bud(side, bud))
+
+  // A bud places no ice, and changes no square or rule.
+  claim @canvas == old @canvas
+  claim every one: Side { @fern(one).rules == (old self).fern(one).rules }
+
+  edit plant = if side is :player { @player } else { @computer }
+  plant.buds -= 1
+  plant.tips.push(Tip { at: bud.at, heading: bud.heading, kind: :stem })
 }
 
 fn Wall.shoots(self, side: Side) -> List<Shoot> {
@@ -200,7 +230,7 @@ proof fn winners_survive(before: Wall, side: Side, shoots: [Shoot], frozen: Canv
     }
   }
 
-  claim every tip in living { frozen.at(tip.at) is :ice(owner, :line(_)) and owner == side }
+  claim every tip in living { frozen.at(tip.at) is :ice(owner, _) and owner == side }
   claim every tip in living { tip.age <= before.step + 1 }
   claim growth.has_right_tips(
     before,

@@ -118,6 +118,43 @@ test "a fern that's left alone doesn't cut off its own young fronds" {
   expect wall.player.tips.count(one => one.kind is :frond) == 4
 }
 
+test "a bud grows in the step that wakes it, in the rhythm of its side's stems" {
+  var wall = wall_with([tip(:stem, 4, 0, :north)])
+  wall.grow()
+  wall.wake(:player, Bud { at: point(4, 0), heading: :south })
+  expect wall.canvas.coverage(:player) == 1
+  expect (wall.player.buds, wall.computer.buds) == (1, 2)
+
+  wall.grow()
+  expect wall.places(:player) == [point(4, 1), point(5, 1), point(3, 1)]
+  expect wall.canvas.at(point(4, 0)) == :ice(:player, :line(:north))
+}
+
+test "a bud can wake on a knot, and wait there, but not on a seam" {
+  var wall = wall_with(
+    [tip(:frond, 4, 8, :east), tip(:frond, 5, 7, :south), tip(:frond, 12, 8, :east)],
+    [tip(:stem, 14, 8, :west)],
+  )
+  wall.play(:grow(:pause), :stem)
+  expect budding.refusal_at(wall, each(Side.all), point(13, 8)) == :no_footing
+  expect budding.refusal_at(wall, :player, point(5, 8)) is none
+
+  wall.wake(:player, Bud { at: point(5, 8), heading: :south })
+  wall.grow()
+  expect wall.player.tips.has(tip(:stem, 5, 8, :south))
+  expect wall.canvas.at(point(5, 8)) == :ice(:player, :knot)
+}
+
+test "a bud that faces the edge dies, and a third is refused before anything else" {
+  var wall = wall_with([tip(:stem, 4, 0, :north)])
+  for reason in [budding.Refusal.has_stem, :no_buds] {
+    wall.grow()
+    expect wall.places(:player) == []
+    wall.wake(:player, Bud { at: point(4, 0), heading: :north })
+    expect budding.refusal_at(wall, :player, point(20, 3)) == reason
+  }
+}
+
 // Both sides' edits for a whole night.
 type Night = [(Edit, Edit); steps_per_night]
 
@@ -166,6 +203,39 @@ test "a night matches the plain model at every step" (row: Row, center: Point, n
 
   for side in Side.all {
     expect wall.canvas.coverage(side) == plain.ice.count((_, owner) => owner == side.name)
+  }
+}
+
+// A side buds on the chosen one of its allowed squares. If it has none, or chooses none, it edits.
+data Whim { change: Edit, square: u8?, heading: Heading }
+
+test "a night with buds matches the plain model at every step" (
+  row: Row,
+  center: Point,
+  night: [[Whim; 2]; steps_per_night],
+) {
+  var wall = Wall(row, Breath { center }), plain = Model(row, (center.x, center.y))
+  squares = List.filled_by(29 * 17, n => point(n % 29, n / 29))
+  for whims in night {
+    for side in Side.all {
+      allowed = squares.filter(at => plain.may_bud(side, (at.x, at.y)))
+      expect squares.filter(at => budding.refusal_at(wall, side, at) is none) == allowed
+
+      whim = whims[Int(side)]
+      if whim.square is some(number) and not allowed.is_empty() {
+        at = allowed[number % allowed.size]
+        wall.wake(side, Bud { at, heading: whim.heading })
+        plain.bud(side, (at.x, at.y), (whim.heading.dx, whim.heading.dy))
+      } else {
+        wall.apply(side, whim.change)
+        plain.play(side, whim.change.card, whim.change.kind)
+      }
+    }
+
+    wall.grow()
+    plain.grow()
+    expect wall.owners() == plain.ice
+    expect wall.model_tips(:player) + wall.model_tips(:computer) == plain.tips
   }
 }
 
