@@ -7,6 +7,9 @@ pub type Column = Int where 0 <= it < width
 pub type Row = Int where 0 <= it < height  // Row 0 is at the top.
 pub data Point { x: Column, y: Row }
 
+// What the player calls each row.
+pub const row_letters = "abcdefghijklmnopq"
+
 // The cases run clockwise, which `turned` relies on.
 pub table Heading | dx: Int | dy: Int {
   north           | 0       | -1

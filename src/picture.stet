@@ -1,7 +1,7 @@
 // Draws the wall as lines of text. A square is two columns wide, so that it looks about square.
 import ./canvas { Shape, Side }
 import ./fern { Tip }
-import ./grid { Heading, Point, height, width }
+import ./grid { Heading, Point, Row, height, row_letters, width }
 import ./wall { Wall }
 
 pub type Ink = plain | color
@@ -67,14 +67,24 @@ fn mark(tent: Wall, point: Point, ink: Ink) -> Text {
   }
 }
 
+fn row(tent: Wall, y: Row, ink: Ink) -> Text {
+  marks = List.filled_by(width, x => mark(tent, Point { x, y }, ink))
+  ":{marks.join("")}:"
+}
+
 pub fn draw(tent: Wall, ink: Ink) -> List<Text> {
   hem = "+{"-".repeat(2 * width)}+"
-  var lines: List<Text> = [hem]
-  for y in 0..height {
-    marks = List.filled_by(width, x => mark(tent, Point { x, y }, ink))
-    lines.push(":{marks.join("")}:")
-  }
+  [hem] + List.filled_by(height, y => row(tent, y, ink)) + [hem]
+}
 
-  lines.push(hem)
-  lines
+// The columns' numbers are set into the hems, since a turn has no line to spare for them.
+pub fn draw_labeled(tent: Wall, ink: Ink) -> List<Text> {
+  numbers = List.filled_by(width, x => if x % 2 == 0 { "{x + 1}".pad_end(2, '-') } else { "--" })
+  hem = "  +{numbers.join("")}+"
+  rows = List.filled_by(height, y => {
+    letter = Char(row_letters[y])
+    "{letter} {row(tent, y, ink)} {letter}"
+  })
+
+  [hem] + rows + [hem]
 }

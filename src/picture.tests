@@ -94,3 +94,17 @@ test "color changes nothing else in the picture" {
   for code in [0, 7, 33, 35, 36] { drawn = drawn.replace("\u{1b}[{code}m", "") }
   expect drawn == draw(tent, :plain).join("\n")
 }
+
+test "labels letter each row, and number every second column over its squares" (
+  tent: Wall,
+  ink: Ink,
+) {
+  (plain, labeled) = (draw(tent, ink), draw_labeled(tent, ink))
+  expect labeled.size == 19
+  expect labeled[0] == "  +1---3---5---7---9---11--13--15--17--19--21--23--25--27--29+"
+  expect labeled[18] == labeled[0]
+  for y in 0..17 {
+    letter = Char(u8('a' + y))
+    expect labeled[y + 1] == "{letter} {plain[y + 1]} {letter}"
+  }
+}

@@ -54,7 +54,7 @@ pub fn help() -> Text {
 pub fn turn(tent: Wall, hand: Hand, ink: Ink) -> Text {
   title = "{wording.clock(tent.step)}, step {tent.step + 1} of {steps_per_night}. {score(tent)}"
   var lines: List<Text> = ["", title]
-  lines += picture.draw(tent, ink)
+  lines += picture.draw_labeled(tent, ink)
   lines.push(rule_row("", "Your tips", "The computer's"))
   for kind in Kind.all {
     lines.push(rule_row("{kind.name}s", habits(tent, :player, kind), habits(tent, :computer, kind)))
@@ -76,7 +76,7 @@ pub fn preview(tent: Wall, change: Edit, ink: Ink) -> Text {
 
   premise = "If you played {wording.edit_name(change)}, and no other rule changed,"
   var lines: List<Text> = ["", "{premise} then at {wording.clock(future.step)}:"]
-  lines += picture.draw(future, ink)
+  lines += picture.draw_labeled(future, ink)
   lines.push("{score(future)} You haven't played yet.")
   lines.join("\n")
 }

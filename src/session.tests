@@ -54,7 +54,7 @@ test "trying a card looks ahead and plays nothing" {
 
 fn typed(move: Move) -> Text { "{move.slot + 1} {move.kind.name}" }
 
-fn drawing(tent: Wall) -> Text { picture.draw(tent, :plain).join("\n") }
+fn drawing(tent: Wall) -> Text { picture.draw_labeled(tent, :plain).join("\n") }
 
 fn ice(tent: Wall) -> Text {
   "Ice: you {tent.canvas.coverage(:player)}, the computer {tent.canvas.coverage(:computer)}."
