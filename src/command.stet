@@ -1,24 +1,46 @@
 // Reads what the player types.
+import ./budding { Bud }
+import ./choice { Choice }
 import ./deck { Move, Slot }
+import ./grid { Column, Heading, Point, Row, row_letters }
 import ./rules { Kind }
 
-pub type Command = play(Move) | preview(Move) | look | help | quit
+pub type Command = play(Choice) | preview(Choice) | look | help | quit
 
 pub table Mistake | advice: Str {
   unknown         | "Type a card and a kind of tip, as in \"2 stems\", or type \"help\"."
   no_such_card    | "Your cards are numbered 1 to 4."
   no_such_kind    | "Name one kind of tip after the card: stems, fronds or needles (s, f or n)."
+  no_such_bud     | "Name a square and a direction, as in \"bud k9 ne\"."
 }
 
 pub fn parse(line: Str) -> Command {
   typed = line.trim().lower_ascii()
-  if typed.strip_prefix("try") is some(rest) { return :preview(parse_move(rest.trim())) }
+  if typed.strip_prefix("try") is some(rest) { return :preview(parse_choice(rest.trim())) }
   match typed {
     "look" | "l" => :look
     "help" | "h" | "?" => :help
     "quit" | "q" => :quit
-    else => :play(parse_move(typed))
+    else => :play(parse_choice(typed))
   }
+}
+
+fn parse_choice(text: Str) -> Choice {
+  if text.words().first() != "bud" { return :card(parse_move(text)) }
+  :bud(parse_bud(text) else fail Mistake.no_such_bud)
+}
+
+// Reads the square and the direction in "bud k9 ne".
+fn parse_bud(text: Str) -> Bud? {
+  [_, square, direction] = text.words().list() else return none
+  heading = try Heading.all.first_where(one => one.initials == direction)
+  Bud { at: try parse_square(square), heading }
+}
+
+fn parse_square(word: [u8]) -> Point? {
+  y = try row_letters.find(try word.first())
+  number = try word[1..].parse_digits(10)
+  Point { x: try Column.of(number - 1), y }
 }
 
 // Reads a card's number, and then a kind or the start of one, as in "2 stems" or "2s".

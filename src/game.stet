@@ -1,9 +1,11 @@
 // One night's duel: the wall, and the two decks that are hidden from each other.
 import random
 import ./breath { Breath }
+import ./budding
 import ./canvas { Side }
+import ./choice { Action, Choice, bud_in, edit_in }
 import ./computer { Level }
-import ./deck { Deck, Hand, Move }
+import ./deck { Deck, Hand }
 import ./grid { Point, height }
 import ./growth
 import ./rules { Edit, steps_per_night }
@@ -17,7 +19,7 @@ pub type Game { pub readonly wall: Wall, level: Level, player_deck: Deck, comput
   claim min(@player_deck.draws_left(), @computer_deck.draws_left()) >= steps_per_night - @wall.step
 
 // What each side played. A side whose fern has no living tips plays nothing.
-pub data Round { player: Edit?, computer: Edit? }
+pub data Round { player: Action?, computer: Action? }
 
 // The stems start near the middle row, so that they'll meet, and the breath lies beside their way.
 pub fn Game.new(seed: Int, level: Level) -> Game {
@@ -37,20 +39,24 @@ pub fn Game.new(seed: Int, level: Level) -> Game {
 
 pub fn Game.player_hand(self) -> Hand { @player_deck.hand }
 
-// Both sides choose before either edit is made, and then both ferns grow.
-pub fn Game.play(edit self, move: Move?) -> Round {
+// Both sides choose before either move takes effect, and then both ferns grow.
+pub fn Game.play(edit self, move: Choice?) -> Round {
   require not @wall.is_sunrise()
+  proved require if move is some(:bud(bud)) { budding.is_allowed(@wall, :player, bud.at) }
 
-  // The computer's card comes from its own hand, and doesn't depend on the player's move.
+  // The computer's move comes from its own hand, and doesn't depend on the player's move.
   claim result.computer
-    == (old self).computer_move().map(own => own.edit_from((old @computer_deck).hand))
-  claim result.player == move.map(own => own.edit_from((old @player_deck).hand))
+    == (old self).computer_move().map(own => own.action_from((old @computer_deck).hand))
+  claim result.player == move.map(own => own.action_from((old @player_deck).hand))
 
   // Each card is spent from the deck of the side that played it.
-  claim if result.player is some(change) { (old @player_deck).hand.has(change.card) }
-  claim if result.computer is some(change) { (old @computer_deck).hand.has(change.card) }
-  claim @player_deck.has_spent(old @player_deck, result.player?.card)
-  claim @computer_deck.has_spent(old @computer_deck, result.computer?.card)
+  claim if result.player is some(:card(change)) { (old @player_deck).hand.has(change.card) }
+  claim if result.computer is some(:card(change)) { (old @computer_deck).hand.has(change.card) }
+  claim @player_deck.has_spent(old @player_deck, edit_in(result.player)?.card)
+  claim @computer_deck.has_spent(old @computer_deck, edit_in(result.computer)?.card)
+
+  // A bud leaves its side's hand and pile just as they were.
+  claim if result.player is some(:bud(_)) { @player_deck == old @player_deck }
 
   // The computer plays for as long as its fern lives, and searches this wall at the night's level.
   claim (result.computer is not none) == (old @wall).is_alive(:computer)
@@ -62,20 +68,25 @@ pub fn Game.play(edit self, move: Move?) -> Round {
   }
 
   // It plays the move that the search found.
-  claim if result.computer is some(change) {
-    last computer.choose returned found and change == found.edit_from((old @computer_deck).hand)
+  claim if result.computer is some(action) {
+    last computer.choose returned found
+      and action == :card(found.edit_from((old @computer_deck).hand))
   }
 
-  // The cards that are announced are the only edits, and the ferns grow by the edited rules.
+  // The moves that are announced are the only ones, and they're in force as the ferns grow.
   spec earlier = old @wall
   claim @wall.fern(:player).rules
-    .is_edit_of(earlier.fern(:player).rules, result.player, earlier.step)
+    .is_edit_of(earlier.fern(:player).rules, edit_in(result.player), earlier.step)
   claim @wall.fern(:computer).rules
-    .is_edit_of(earlier.fern(:computer).rules, result.computer, earlier.step)
-  claim growth.is_step(earlier.with_rules_of(@wall), @wall)
+    .is_edit_of(earlier.fern(:computer).rules, edit_in(result.computer), earlier.step)
+  claim growth.is_step(earlier.with_bud(:player, bud_in(result.player)).with_rules_of(@wall), @wall)
 
-  // A fern that has died stays dead.
-  claim every side: Side { earlier.is_alive(side) or not @wall.is_alive(side) }
+  // A fern that has died stays dead, unless it spends a bud.
+  claim every side: Side {
+    earlier.is_alive(side)
+      or not @wall.is_alive(side)
+      or @wall.fern(side).buds < earlier.fern(side).buds
+  }
 
   reply = @computer_move()
   round = Round {
@@ -83,17 +94,17 @@ pub fn Game.play(edit self, move: Move?) -> Round {
     computer: spend(edit @computer_deck, reply),
   }
 
-  if round.player is some(change) { @wall.apply(:player, change) }
-  if round.computer is some(change) { @wall.apply(:computer, change) }
+  if round.player is some(action) { @wall.perform(:player, action) }
+  if round.computer is some(action) { @wall.perform(:computer, action) }
   @wall.grow()
   round
 }
 
-fn Game.computer_move(self) -> Move? {
+fn Game.computer_move(self) -> Choice? {
   require not @wall.is_sunrise()
 
   if not @wall.is_alive(:computer) { return none }
-  computer.choose(@wall, :computer, @computer_deck.hand, @level)
+  :card(computer.choose(@wall, :computer, @computer_deck.hand, @level))
 }
 
 // Neither the player's hand nor the order of either pile affects the computer's move.
@@ -104,9 +115,11 @@ pub proof fn hidden_cards_are_ignored(one: Game, other: Game) {
   claim one.computer_move() == other.computer_move()
 }
 
-fn spend(edit cards: Deck, move: Move?) -> Edit? {
+fn spend(edit cards: Deck, move: Choice?) -> Action? {
   proved require cards.draws_left() > 0
 
-  chosen = try move
-  Edit { card: cards.play(chosen.slot), kind: chosen.kind }
+  match try move {
+    :card(chosen) => :card(Edit { card: cards.play(chosen.slot), kind: chosen.kind })
+    :bud(bud) => :bud(bud)
+  }
 }

@@ -1,3 +1,4 @@
+import ./deck { Move }
 import ./rules { steps_per_night }
 
 test "a seed deals the same night again, and starts it level" (seed: Int) {
@@ -21,11 +22,11 @@ test "the computer plays the same card of its own, whatever the player holds and
     var other = Game { ..night, player_deck: Deck(edit rng) }
     (ours, theirs) = (night.player_hand(), night.computer_deck.hand)
     was_alive = night.wall.is_alive(:computer)
-    round = night.play(move)
+    round = night.play(:card(move))
 
-    expect round.player == Edit { card: ours[move.slot], kind: move.kind }
-    expect round.computer == other.play(other_move).computer
-    expect (round.computer is some(change) and theirs.has(change.card)) == was_alive
+    expect round.player == :card(Edit { card: ours[move.slot], kind: move.kind })
+    expect round.computer == other.play(:card(other_move)).computer
+    expect (round.computer is some(:card(change)) and theirs.has(change.card)) == was_alive
   }
 }
 
@@ -35,9 +36,9 @@ test "the cards that are announced are enough to replay a night" (
 ) {
   var night = Game(seed, :drowsy), replay = Game(seed, :drowsy).wall
   for move in moves {
-    round = night.play(move)
-    if round.computer is some(change) { replay.apply(:computer, change) }
-    if round.player is some(change) { replay.apply(:player, change) }
+    round = night.play(move.map(one => Choice.card(one)))
+    if round.computer is some(action) { replay.perform(:computer, action) }
+    if round.player is some(action) { replay.perform(:player, action) }
     replay.grow()
     expect night.wall == replay
   }
@@ -49,7 +50,7 @@ test "the computer plays what a search at the night's level finds" {
   while not night.wall.is_sunrise() and night.wall.is_alive(:computer) {
     hand = night.computer_deck.hand
     best = computer.choose(night.wall, :computer, hand, level)
-    expect night.play(none).computer == Edit { card: hand[best.slot], kind: best.kind }
+    expect night.play(none).computer == :card(Edit { card: hand[best.slot], kind: best.kind })
   }
 }
 
@@ -60,7 +61,7 @@ test "the computer plays on without a stem, and without a rival, until its last 
     while not night.wall.is_sunrise() {
       tips = night.wall.fern(:computer).tips
       is_alone = night.wall.fern(:player).tips.is_empty()
-      has_played = night.play(Move { slot: 0, kind: :stem }).computer is not none
+      has_played = night.play(:card(Move { slot: 0, kind: :stem })).computer is not none
       expect has_played == (tips.size > 0)
 
       if has_played and tips.all(tip => tip.kind is not :stem) { stemless_rounds += 1 }

@@ -11,15 +11,15 @@ pub data Point { x: Column, y: Row }
 pub const row_letters = "abcdefghijklmnopq"
 
 // The cases run clockwise, which `turned` relies on.
-pub table Heading | dx: Int | dy: Int {
-  north           | 0       | -1
-  north_east      | 1       | -1
-  east            | 1       | 0
-  south_east      | 1       | 1
-  south           | 0       | 1
-  south_west      | -1      | 1
-  west            | -1      | 0
-  north_west      | -1      | -1
+pub table Heading | dx: Int | dy: Int | initials: Str {
+  north           | 0       | -1      | "n"
+  north_east      | 1       | -1      | "ne"
+  east            | 1       | 0       | "e"
+  south_east      | 1       | 1       | "se"
+  south           | 0       | 1       | "s"
+  south_west      | -1      | 1       | "sw"
+  west            | -1      | 0       | "w"
+  north_west      | -1      | -1      | "nw"
 }
 
 // An angle in eighths of a circle. A negative one is to the left.

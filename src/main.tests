@@ -1,5 +1,6 @@
 // These tests run the real main on a simulated machine.
 import server/scenarios { becomes_true, run_command, start_command }
+import ./choice { Choice }
 import ./deck
 import ./wording
 
@@ -16,7 +17,7 @@ test "the command line is checked" with scenarios {
 test "a whole night ends with the true coverage and winner" (seed: u16, moves: [deck.Move; 16])
     with scenarios {
   var night = Game(seed, :drowsy)
-  for move in moves { _ = night.play(move) }
+  for move in moves { _ = night.play(:card(move)) }
   (ours, theirs) = (night.wall.canvas.coverage(:player), night.wall.canvas.coverage(:computer))
   verdict = if ours > theirs {
     "You win!"
@@ -44,13 +45,15 @@ test "a whole night ends with the true coverage and winner" (seed: u16, moves: [
 fn computer_plays(seed: Int, level: Level) -> List<Text> {
   var night = Game(seed, level), plays = List<Text>()
   while not night.wall.is_sunrise() {
-    move: deck.Move? = if night.wall.is_alive(:player) {
-      deck.Move { slot: 0, kind: :needle }
+    move: Choice? = if night.wall.is_alive(:player) {
+      :card(deck.Move { slot: 0, kind: :needle })
     } else {
       none
     }
 
-    if night.play(move).computer is some(change) { plays.push("{wording.edit_name(change)}.") }
+    if night.play(move).computer is some(:card(change)) {
+      plays.push("{wording.edit_name(change)}.")
+    }
   }
 
   plays

@@ -1,10 +1,12 @@
 // The blocks of lines that the game prints. None of them ends with a newline.
+import ./budding
 import ./canvas { Side }
+import ./choice { Action }
 import ./deck { Hand }
 import ./game { Round }
 import ./grid { height, width }
 import ./picture { Ink }
-import ./rules { Edit, Kind, steps_per_night }
+import ./rules { Kind, steps_per_night }
 import ./wall { Wall }
 import ./wording
 
@@ -69,12 +71,18 @@ pub fn turn(tent: Wall, hand: Hand, ink: Ink) -> Text {
   lines.join("\n")
 }
 
-pub fn preview(tent: Wall, change: Edit, ink: Ink) -> Text {
+pub fn preview(tent: Wall, action: Action, ink: Ink) -> Text {
+  proved require if action is :bud(bud) { budding.is_allowed(tent, :player, bud.at) }
+
   var future = copy tent
-  future.apply(:player, change)
+  future.perform(:player, action)
   future.grow_for(preview_steps)
 
-  premise = "If you played {wording.edit_name(change)}, and no other rule changed,"
+  premise = match action {
+    :card(change) => "If you played {wording.edit_name(change)}, and no other rule changed,"
+    :bud(bud) => "If you budded at {wording.bud_name(bud)}, and no rule changed,"
+  }
+
   var lines: List<Text> = ["", "{premise} then at {wording.clock(future.step)}:"]
   lines += picture.draw_labeled(future, ink)
   lines.push("{score(future)} You haven't played yet.")
@@ -106,8 +114,13 @@ fn habits(tent: Wall, side: Side, kind: Kind) -> Text {
 
 pub fn plays(round: Round) -> List<Text> {
   var lines = List<Text>()
-  if round.player is some(change) { lines.push("You play {wording.edit_name(change)}.") }
-  if round.computer is some(change) {
+  match round.player {
+    some(:card(change)) => lines.push("You play {wording.edit_name(change)}.")
+    some(:bud(bud)) => lines.push("You bud at {wording.bud_name(bud)}.")
+    none => {}
+  }
+
+  if round.computer is some(:card(change)) {
     lines.push("The computer plays {wording.edit_name(change)}.")
   }
 

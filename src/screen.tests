@@ -1,6 +1,6 @@
 import ./breath { Breath }
 import ./grid { Point }
-import ./rules { Fork, Growth, Rule, Turn }
+import ./rules { Edit, Fork, Growth, Rule, Turn }
 
 test coverage {
   1   => "1 square, 0.2% of the wall"
@@ -45,7 +45,7 @@ test "every screen fits in 80 columns" (seed: Int, tent: Wall, hand: Hand, chang
   check_width(welcome(seed))
   check_width(help())
   check_width(turn(tent, hand, :plain))
-  check_width(preview(tent, change, :plain))
+  check_width(preview(tent, :card(change), :plain))
   check_width(sunrise(tent, :plain))
 }
 

@@ -1,6 +1,6 @@
 // The conversation with the player: a line comes in, and whole lines go out.
+import ./choice { Choice }
 import ./command
-import ./deck { Move }
 import ./game { Game }
 import ./picture { Ink }
 import ./screen
@@ -24,8 +24,8 @@ pub fn Session.look(self) -> Text {
 pub fn Session.answer(edit self, line: Str) -> Text {
   require not @is_over()
 
-  // A move always takes the night forward, and no other line changes the wall or a deck.
-  claim if command.parse(line) returns :play(_) {
+  // A legal move always takes the night forward, and no other line changes the wall or a deck.
+  claim if command.parse(line) returns :play(move) and move.is_legal(old @night.wall, :player) {
     @night.wall.step > old @night.wall.step
   } else {
     identical(@night, old @night)
@@ -42,9 +42,14 @@ pub fn Session.answer(edit self, line: Str) -> Text {
   }
 
   request = command.parse(line) catch mistake { return mistake.advice }
+  if request is :play(move) | :preview(move)
+      and move.refusal(@night.wall, :player) is some(reason) {
+    return reason.advice
+  }
+
   match request {
     :play(move) => @play(move)
-    :preview(move) => screen.preview(@night.wall, move.edit_from(@night.player_hand()), @ink)
+    :preview(move) => screen.preview(@night.wall, move.action_from(@night.player_hand()), @ink)
     :look => @look()
     :help => screen.help()
     :quit => @quit()
@@ -56,8 +61,9 @@ pub fn Session.quit(edit self) -> Text {
   "You leave the tent before sunrise."
 }
 
-fn Session.play(edit self, move: Move) -> Text {
+fn Session.play(edit self, move: Choice) -> Text {
   require not @is_over()
+  proved require move.is_legal(@night.wall, :player)
 
   var lines = screen.plays(@night.play(move))
 

@@ -1,4 +1,7 @@
 import ./canvas { Side }
+import ./choice { Action }
+import ./computer { Level }
+import ./deck { Move }
 import ./rules { Edit, Kind }
 import ./wall { Wall }
 import ./wording
@@ -73,12 +76,12 @@ test "a try shows the wall four steps after that card, or at sunrise" (
     var duel = Session(night)
     expect duel.answer("try {typed(tried)}").cut_text(" then at ").1
       == "{wording.clock(future.step)}:\n{drawing(future)}\n{ice(future)} You haven't played yet."
-    _ = night.play(played)
+    _ = night.play(:card(played))
   }
 }
 
-fn announcement(who: Str, played: Edit?) -> Text {
-  if played is some(change) { "{who} {wording.edit_name(change)}.\n" } else { "" }
+fn announcement(who: Str, played: Action?) -> Text {
+  if played is some(:card(change)) { "{who} {wording.edit_name(change)}.\n" } else { "" }
 }
 
 fn check_turn(shown: Str, night: Game) {
@@ -108,7 +111,7 @@ test "each reply names every card that was played, and shows where that led" (
 ) {
   var night = Game(seed, :drowsy), duel = Session(Game(seed, :drowsy))
   for move in moves {
-    round = night.play(move)
+    round = night.play(:card(move))
     var told =
       announcement("You play", round.player) + announcement("The computer plays", round.computer)
     if night.wall.fern(:player).tips.is_empty() and night.wall.step < 16 {
@@ -129,4 +132,67 @@ test "each reply names every card that was played, and shows where that led" (
 test "help prints the rules" {
   var duel = Session(Game(7, :awake))
   expect duel.answer("help").contains("A square that both ferns reach at once goes to neither.")
+}
+
+fn after(seed: Int, moves: Str, level: Level = :awake) -> Session {
+  var duel = Session(Game(seed, level))
+  for line in moves.words() { _ = duel.answer(line) }
+  duel
+}
+
+// It's step 6, and the player has fronds but no stem.
+fn stemless() -> Session { after(31, "4s 3s 3s 2f 2s") }
+
+// What a picture shows at a square, found by its labels.
+fn mark_at(shown: Str, row: Str, column: Int) -> Text {
+  line = shown.lines().first_where(one => one.starts_with("{row} :")) else panic("no such row")
+  chars = line.char_list()
+  "{chars[2 * column + 1]}{chars[2 * column + 2]}"
+}
+
+test "a bud that's refused, played or tried, gets the first reason and costs nothing" {
+  var duel = stemless()
+  for (rest, advice) in [
+    ("r1 e", `Name a square and a direction, as in "bud k9 ne".`),
+    ("a1 e", "A bud needs your own ice, with no tip on it."),   // bare
+    ("h29 w", "A bud needs your own ice, with no tip on it."),  // the computer's
+    ("p9 e", "A bud needs your own ice, with no tip on it."),   // a frond
+    ("n9 e", "A bud needs your own ice, with no tip on it."),   // bare and warm
+    ("o8 s", "The breath is warm there."),
+  ] {
+    expect duel.answer("bud {rest}") == advice
+    expect duel.answer("try bud {rest}") == advice
+  }
+
+  expect duel.night == stemless().night
+}
+
+test "a side that has a stem can't bud" {
+  var duel = after(31, "")
+  expect duel.answer(each("bud j1 e", "try bud j1 e")) == "You still have a stem."
+  expect duel.answer("bud j0 e").starts_with("Name a square")
+}
+
+test "trying a bud looks four steps ahead and spends nothing" {
+  var duel = stemless()
+  reply = duel.answer("try bud f9 se")
+  expect reply.contains("If you budded at f9 se, and no rule changed, then at 02:30:")
+  expect reply.ends_with("Ice: you 62, the computer 61. You haven't played yet.")
+  expect mark_at(reply, "g", 10) == `\ `
+  expect duel.look().contains("step 6 of 16. Ice: you 29, the computer 27.")
+  expect duel.night == stemless().night
+}
+
+test "a bud takes the place of a card, and obeys the stems' rule at once" {
+  var duel = stemless()
+  before = duel.look()
+  expect before.contains("stems   0 dash, left in 2, feather now")
+
+  reply = duel.answer("BUD F9 SE")
+  expect reply.starts_with("You bud at f9 se.\nThe computer plays straight on stems.\n")
+  expect reply.contains("step 7 of 16. Ice: you 37, the computer 27.")
+  expect mark_at(reply, "h", 11) == "S↘"
+  expect mark_at(reply, "f", 10) == "F→" and mark_at(reply, "g", 9) == "F↓"
+  expect mark_at(reply, "f", 9) == mark_at(before, "f", 9)
+  expect duel.night.player_hand().map(wording.card_name).join(" ") == "pause star feather split"
 }

@@ -2,6 +2,7 @@
 import ./breath { Breath }
 import ./budding { Bud }
 import ./canvas { Canvas, Side, Touch }
+import ./choice { Action }
 import ./fern { Fern, Shoot, Surroundings, Tip }
 import ./grid { Heading, Point, Row }
 import ./growth { Bid }
@@ -122,6 +123,15 @@ pub fn Wall.wake(edit self, side: Side, bud: Bud) {
   edit plant = if side is :player { @player } else { @computer }
   plant.buds -= 1
   plant.tips.push(Tip { at: bud.at, heading: bud.heading, kind: :stem })
+}
+
+pub fn Wall.perform(edit self, side: Side, action: Action) {
+  proved require if action is :bud(bud) { budding.is_allowed(self, side, bud.at) }
+
+  match action {
+    :card(change) => @apply(side, change)
+    :bud(bud) => @wake(side, bud)
+  }
 }
 
 fn Wall.shoots(self, side: Side) -> List<Shoot> {

@@ -1,4 +1,6 @@
-// Cards, rules and times, in the player's words.
+// Cards, buds, rules and times, in the player's words.
+import ./budding { Bud }
+import ./grid { row_letters }
 import ./rules { Card, Edit, Fork, Growth, Rule, Step, Turn, pause_steps }
 
 pub fn card_name(card: Card) -> Text {
@@ -47,6 +49,10 @@ fn fork_effect(fork: Fork) -> Text {
 fn rhythm(period: Int) -> Text { "now and every {period} steps" }
 
 pub fn edit_name(change: Edit) -> Text { "{card_name(change.card)} on {change.kind.name}s" }
+
+pub fn bud_name(bud: Bud) -> Text {
+  "{Char(row_letters[bud.at.y])}{bud.at.x + 1} {bud.heading.initials}"
+}
 
 // What a rule does, and when it next turns and forks, as in "dash, left in 2, plume now".
 pub fn summary(rule: Rule, step: Step) -> Text {
