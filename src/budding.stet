@@ -1,6 +1,6 @@
 // When and where a side may wake a new stem from its old ice.
 import ./canvas { Side }
-import ./grid { Heading, Point }
+import ./grid { Heading, Point, height, width }
 import ./wall { Wall }
 
 pub const buds_per_night = 2
@@ -39,4 +39,18 @@ pub fn refusal_at(tent: Wall, side: Side, at: Point) -> Refusal? {
   is_own_ice = tent.canvas.at(at) is :ice(owner, _) and owner == side
   if not is_own_ice or tent.fern(side).tips.any(tip => tip.at == at) { return :no_footing }
   if tent.breath.warms(at, tent.step) { :warm } else { none }
+}
+
+// The squares where this side may bud, by row and then by column.
+pub fn sites(tent: Wall, side: Side) -> List<Point> {
+  claim every at: Point { result.has(at) == is_allowed(tent, side, at) }
+
+  var found = List<Point>()
+  for y in 0..height {
+    for x in 0..width {
+      if refusal_at(tent, side, Point { x, y }) is none { found.push(Point { x, y }) }
+    }
+  }
+
+  found
 }

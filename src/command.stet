@@ -5,7 +5,7 @@ import ./deck { Move, Slot }
 import ./grid { Column, Heading, Point, Row, row_letters }
 import ./rules { Kind }
 
-pub type Command = play(Choice) | preview(Choice) | look | help | quit
+pub type Command = play(Choice) | preview(Choice) | list_buds | look | help | quit
 
 pub table Mistake | advice: Str {
   unknown         | "Type a card and a kind of tip, as in \"2 stems\", or type \"help\"."
@@ -18,6 +18,7 @@ pub fn parse(line: Str) -> Command {
   typed = line.trim().lower_ascii()
   if typed.strip_prefix("try") is some(rest) { return :preview(parse_choice(rest.trim())) }
   match typed {
+    "bud" => :list_buds
     "look" | "l" => :look
     "help" | "h" | "?" => :help
     "quit" | "q" => :quit

@@ -27,6 +27,8 @@ const k9_ne = Bud { at: Point { x: 8, y: 10 }, heading: :north_east }
 
 expect parse("bud k9 ne") == :play(:bud(k9_ne))
 expect parse(" Try  BUD\tK9  NE ") == :preview(:bud(k9_ne))
+expect parse("BUD") == :list_buds
+expect parse("try bud") fails :no_such_bud
 expect parse("buddy") fails :unknown
 
 test "a bud needs just one square on the wall, and one direction" {

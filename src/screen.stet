@@ -1,16 +1,17 @@
 // The blocks of lines that the game prints. None of them ends with a newline.
-import ./budding
+import ./budding { Bud }
 import ./canvas { Side }
 import ./choice { Action }
 import ./deck { Hand }
 import ./game { Round }
-import ./grid { height, width }
+import ./grid { Heading, Point, height, width }
 import ./picture { Ink }
 import ./rules { Kind, steps_per_night }
 import ./wall { Wall }
 import ./wording
 
 const preview_steps = 4
+const listed_buds = 5
 
 const legend = """
   Your ice: ── │ / \\ ┼   The computer's: ══ ║ // \\\\ ╬   Neither's: ><
@@ -74,10 +75,7 @@ pub fn turn(tent: Wall, hand: Hand, ink: Ink) -> Text {
 pub fn preview(tent: Wall, action: Action, ink: Ink) -> Text {
   proved require if action is :bud(bud) { budding.is_allowed(tent, :player, bud.at) }
 
-  var future = copy tent
-  future.perform(:player, action)
-  future.grow_for(preview_steps)
-
+  future = tent.forecast(:player, action, preview_steps)
   premise = match action {
     :card(change) => "If you played {wording.edit_name(change)}, and no other rule changed,"
     :bud(bud) => "If you budded at {wording.bud_name(bud)}, and no rule changed,"
@@ -86,6 +84,36 @@ pub fn preview(tent: Wall, action: Action, ink: Ink) -> Text {
   var lines: List<Text> = ["", "{premise} then at {wording.clock(future.step)}:"]
   lines += picture.draw_labeled(future, ink)
   lines.push("{score(future)} You haven't played yet.")
+  lines.join("\n")
+}
+
+// A bud, and the counts of ice that trying it would show.
+data Outlook { bud: Bud, ours: Size, theirs: Size }
+
+fn Outlook.lead(self) -> Int { @ours - @theirs }
+
+// Of equal directions, it takes the first clockwise from north.
+fn best_outlook(tent: Wall, at: Point) -> Outlook {
+  proved require budding.is_allowed(tent, :player, at)
+
+  outlooks = Heading.all.map(heading => {
+    bud = Bud { at, heading }
+    ice = tent.forecast(:player, :bud(bud), preview_steps).canvas
+    Outlook { bud, ours: ice.coverage(:player), theirs: ice.coverage(:computer) }
+  })
+
+  outlooks.max_by(one => one.lead()) else panic("there are eight directions")
+}
+
+// The sort is stable, so equal squares stay in order of row and column.
+pub fn best_buds(tent: Wall) -> Text {
+  if budding.refusal(tent, :player) is some(reason) { return reason.advice }
+  var outlooks = budding.sites(tent, :player).map(at => best_outlook(tent, at))
+  outlooks.sort_by(one => -one.lead())
+  lines = outlooks.first_items(listed_buds).map(one => {
+    "bud {wording.bud_name(one.bud)}: you {one.ours}, the computer {one.theirs}"
+  })
+
   lines.join("\n")
 }
 

@@ -80,3 +80,16 @@ test "any two rules fit in 80 columns, each under its heading" {
     }
   }
 }
+
+test "the list of buds is short if few squares are allowed" {
+  // Both stems run off the wall at once, and leave only their roots.
+  var tent = Wall(0, Breath { center: Point { x: 14, y: 8 } })
+  for side in Side.all {
+    tent.apply(side, Edit { card: :turn(:curl_left), kind: :stem })
+  }
+
+  tent.grow_for(15)
+
+  // With one step left and a turn due, the first direction that leads onto the wall is se.
+  expect best_buds(tent) == "bud a1 se: you 2, the computer 1"
+}

@@ -50,6 +50,7 @@ pub fn Session.answer(edit self, line: Str) -> Text {
   match request {
     :play(move) => @play(move)
     :preview(move) => screen.preview(@night.wall, move.action_from(@night.player_hand()), @ink)
+    :list_buds => screen.best_buds(@night.wall)
     :look => @look()
     :help => screen.help()
     :quit => @quit()

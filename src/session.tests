@@ -169,7 +169,7 @@ test "a bud that's refused, played or tried, gets the first reason and costs not
 
 test "a side that has a stem can't bud" {
   var duel = after(31, "")
-  expect duel.answer(each("bud j1 e", "try bud j1 e")) == "You still have a stem."
+  expect duel.answer(each("bud", "bud j1 e", "try bud j1 e")) == "You still have a stem."
   expect duel.answer("bud j0 e").starts_with("Name a square")
 }
 
@@ -195,4 +195,49 @@ test "a bud takes the place of a card, and obeys the stems' rule at once" {
   expect mark_at(reply, "f", 10) == "F→" and mark_at(reply, "g", 9) == "F↓"
   expect mark_at(reply, "f", 9) == mark_at(before, "f", 9)
   expect duel.night.player_hand().map(wording.card_name).join(" ") == "pause star feather split"
+  expect duel.answer("bud") == "You still have a stem."
+}
+
+test "bud alone lists the best five squares, and changes nothing" {
+  var duel = stemless()
+  expect duel.answer("bud") == """
+    bud f9 se: you 62, the computer 61
+    bud e9 e: you 59, the computer 61
+    bud g8 se: you 59, the computer 61
+    bud d9 e: you 56, the computer 61
+    bud h7 se: you 55, the computer 61
+    """
+  expect duel.night == stemless().night
+}
+
+// The list that a patient player would make, by trying every bud and reading the counts.
+fn listed_by_hand(edit duel: Session) -> List<Text> {
+  var tried = List<(Text, Int, Text)>()
+  for row in "abcdefghijklmnopq".chars {
+    for column in 1..=29 {
+      for direction in "n ne e se s sw w nw".words() {
+        bud = "bud {row}{column} {direction}"
+        reply = duel.answer("try {bud}")
+        counts = (reply.cut_text("Ice: ").1 else continue).cut('.').0
+        numbers = counts.words().filter_map(word => word.trim_suffix(",").to_int())
+        tried.push(("{row}{column}", numbers[0] - numbers[1], "{bud}: {counts}"))
+      }
+    }
+  }
+
+  var lines = List<Text>()
+  while lines.size < 5 {
+    (square, _, line) = tried.max_by(one => one.1) else break
+    lines.push(line)
+    tried = tried.filter(one => one.0 != square)
+  }
+
+  lines
+}
+
+test "the list agrees with trying every bud" {
+  (seed, moves) = each((19, "1s 2f 2s 1s 4f"), (31, "4s 3s 3s 2f 2s 1n 1n"))
+  var duel = after(seed, moves)
+  expected = listed_by_hand(edit duel)
+  expect duel.answer("bud") == expected.join("\n")
 }

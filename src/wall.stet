@@ -193,6 +193,16 @@ pub fn Wall.grow_for(edit self, steps: Int) {
   }
 }
 
+// The wall as it would be this many steps after one move, if neither side made another.
+pub fn Wall.forecast(self, side: Side, action: Action, steps: Int) -> Wall {
+  proved require if action is :bud(bud) { budding.is_allowed(self, side, bud.at) }
+
+  var future = copy self
+  future.perform(side, action)
+  future.grow_for(steps)
+  future
+}
+
 // A shoot leaves its own line on a square if no other tip arrives there, and only then.
 proof fn lone_touches_show(
   before: Wall,

@@ -219,7 +219,7 @@ test "a night with buds matches the plain model at every step" (
   for whims in night {
     for side in Side.all {
       allowed = squares.filter(at => plain.may_bud(side, (at.x, at.y)))
-      expect squares.filter(at => budding.refusal_at(wall, side, at) is none) == allowed
+      expect budding.sites(wall, side) == allowed
 
       whim = whims[Int(side)]
       if whim.square is some(number) and not allowed.is_empty() {
