@@ -13,7 +13,7 @@ pub type Action = card(Edit) | bud(Bud)
 
 pub spec fn Choice.is_legal(self, tent: Wall, side: Side) -> Bool {
   match self {
-    :card(_) => true
+    :card(_) => tent.fern(side).tips.size > 0
     :bud(bud) => budding.is_allowed(tent, side, bud.at)
   }
 }
@@ -22,7 +22,7 @@ pub fn Choice.refusal(self, tent: Wall, side: Side) -> Refusal? {
   claim (result is none) == @is_legal(tent, side)
 
   match self {
-    :card(_) => none
+    :card(_) => if tent.is_alive(side) { none } else { :must_bud }
     :bud(bud) => budding.refusal_at(tent, side, bud.at)
   }
 }

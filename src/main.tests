@@ -1,7 +1,9 @@
 // These tests run the real main on a simulated machine.
 import server/scenarios { becomes_true, run_command, start_command }
+import ./budding { Bud }
 import ./choice { Choice }
 import ./deck
+import ./grid { Heading }
 import ./wording
 
 fn with_program(scene: fn()) { scenarios.run(main, autostart: false, scene) }
@@ -14,10 +16,23 @@ test "the command line is checked" with scenarios {
   })
 }
 
-test "a whole night ends with the true coverage and winner" (seed: u16, moves: [deck.Move; 16])
-    with scenarios {
-  var night = Game(seed, :drowsy)
-  for move in moves { _ = night.play(:card(move)) }
+test "a whole night ends with the true coverage and winner" (
+  seed: u16,
+  moves: [(deck.Move, u8, Heading); 16],
+) with scenarios {
+  var night = Game(seed, :drowsy), input = ""
+  for (move, site, heading) in moves {
+    if night.wall.is_alive(:player) or night.wall.fern(:player).buds == 0 {
+      input += "{move.slot + 1} {move.kind.name}\n"
+      _ = night.play(:card(move))
+    } else {
+      sites = budding.sites(night.wall, :player)
+      bud = Bud { at: sites[site % sites.size], heading }
+      input += "bud {wording.bud_name(bud)}\n"
+      _ = night.play(:bud(bud))
+    }
+  }
+
   (ours, theirs) = (night.wall.canvas.coverage(:player), night.wall.canvas.coverage(:computer))
   verdict = if ours > theirs {
     "You win!"
@@ -28,7 +43,6 @@ test "a whole night ends with the true coverage and winner" (seed: u16, moves: [
   }
 
   with_program(() => {
-    input = moves.map(move => "{move.slot + 1} {move.kind.name}\n").join("")
     run = run_command("--seed {seed} --level drowsy", input: input)
     expect run.exit_code == 0 and run.stderr == ""
 
@@ -41,14 +55,19 @@ test "a whole night ends with the true coverage and winner" (seed: u16, moves: [
   })
 }
 
-// All the computer's plays in a night, when the player answers "1 needles" for as long as they can.
-fn computer_plays(seed: Int, level: Level) -> List<Text> {
-  var night = Game(seed, level), plays = List<Text>()
+// The lines that are typed in a night and all the computer's cards, when the player answers
+// "1 needles" whenever they can.
+fn careless_night(seed: Int, level: Level) -> (Text, List<Text>) {
+  var night = Game(seed, level), input = "", plays = List<Text>()
   while not night.wall.is_sunrise() {
-    move: Choice? = if night.wall.is_alive(:player) {
-      :card(deck.Move { slot: 0, kind: :needle })
-    } else {
-      none
+    var move: Choice? = none
+    if night.wall.is_alive(:player) {
+      move = :card(deck.Move { slot: 0, kind: :needle })
+      input += "1 needles\n"
+    } else if budding.sites(night.wall, :player).first() is some(at) {
+      bud = Bud { at, heading: :north }
+      move = :bud(bud)
+      input += "bud {wording.bud_name(bud)}\n"
     }
 
     if night.play(move).computer is some(:card(change)) {
@@ -56,7 +75,7 @@ fn computer_plays(seed: Int, level: Level) -> List<Text> {
     }
   }
 
-  plays
+  (input, plays)
 }
 
 test "the computer plays at the level that's asked for, or else awake" with scenarios {
@@ -67,10 +86,10 @@ test "the computer plays at the level that's asked for, or else awake" with scen
     ("", Level.awake),
   )
   with_program(() => {
-    run = run_command("--seed 7 {option}", input: "1 needles\n".repeat(16))
+    run = run_command("--seed 7 {option}", input: careless_night(7, level).0)
     printed = run.stdout.lines().filter_map(line => line.strip_prefix("The computer plays "))
     for other in Level.all {
-      expect (printed.join(" ") == computer_plays(7, other).join(" ")) == (other == level)
+      expect (printed.join(" ") == careless_night(7, other).1.join(" ")) == (other == level)
     }
   })
 }

@@ -31,13 +31,13 @@ pub fn Session.answer(edit self, line: Str) -> Text {
     identical(@night, old @night)
   }
 
-  // The move that's typed is the one that's played, and the player only misses a round once their
-  // fern has died.
+  // The move that's typed is the one that's played, and the player only misses a round once they
+  // have neither tips nor buds.
   claim before Game.play(night, played) {
     if night.wall.step == old @night.wall.step {
       command.parse(line) returns :play(typed) and played == typed
     } else {
-      played is none and not night.wall.is_alive(:player)
+      played is none and night.wall.is_out(:player)
     }
   }
 
@@ -68,11 +68,11 @@ fn Session.play(edit self, move: Choice) -> Text {
 
   var lines = screen.plays(@night.play(move))
 
-  // No card can help a fern that has no tips, so the player isn't asked for any more.
-  if not @night.wall.is_alive(:player) and not @is_over() {
+  // Nothing can help a fern with neither tips nor buds, so the player isn't asked again.
+  if @night.wall.is_out(:player) and not @is_over() {
     lines.push("Your last tip has died, and the night goes on without you.")
     while not @is_over() {
-      invariant @night.wall.step > old @night.wall.step and not @night.wall.is_alive(:player)
+      invariant @night.wall.step > old @night.wall.step and @night.wall.is_out(:player)
 
       lines += screen.plays(@night.play(none))
     }

@@ -1,3 +1,4 @@
+import ./budding { Bud }
 import ./canvas { Side }
 import ./choice { Action }
 import ./computer { Level }
@@ -6,13 +7,20 @@ import ./rules { Edit, Kind }
 import ./wall { Wall }
 import ./wording
 
-test "the player is asked for a card only while their fern lives" {
+// This card, or if the player has no tips, a careless bud that runs off the top of the wall.
+fn Session.card_or_bud(self, move: Move) -> Text {
+  if @night.wall.is_alive(:player) { return typed(move) }
+  "bud {wording.bud_name(Bud { at: budding.sites(@night.wall, :player)[0], heading: :north })}"
+}
+
+test "the player is asked for a move only while they have a tip or a bud" {
   var early_endings = 0
   for seed in 0..20 {
     var duel = Session(Game(seed, :drowsy))
     while not duel.is_over() {
-      expect duel.night.wall.is_alive(:player)
-      reply = duel.answer("1 stems")
+      expect duel.night.wall.is_alive(:player) or duel.night.wall.fern(:player).buds > 0
+      line = duel.card_or_bud(Move { slot: 0, kind: :stem })
+      reply = duel.answer(line)
       expect reply.contains("SUNRISE") == duel.is_over()
       if reply.contains("Your last tip has died") { early_endings += 1 }
     }
@@ -21,10 +29,10 @@ test "the player is asked for a card only while their fern lives" {
   expect early_endings > 0
 }
 
-test "no card is asked for once the breath has swelled over the last tip" {
-  var duel = Session(Game(825, :awake))
-  for line in ["3f", "4n", "1f", "3f", "1n"] { _ = duel.answer(line) }
-  expect duel.answer("2s").contains("Your last tip has died")
+test "no card is taken once the breath has swelled over the last tip" {
+  var duel = after(825, "3f 4n 1f 3f 1n")
+  expect duel.answer("2s").starts_with("You play ")
+  expect duel.answer("2s") == `You have no tips. Type "bud".`
 }
 
 test "a turn shows both plays, both ferns' rules and the player's hand" {
@@ -74,14 +82,25 @@ test "a try shows the wall four steps after that card, or at sunrise" (
     for _ in 0..min(4, 16 - night.wall.step) { future.grow() }
 
     var duel = Session(night)
-    expect duel.answer("try {typed(tried)}").cut_text(" then at ").1
-      == "{wording.clock(future.step)}:\n{drawing(future)}\n{ice(future)} You haven't played yet."
+    reply = duel.answer("try {typed(tried)}")
+    if night.wall.is_alive(:player) {
+      expect reply.cut_text(" then at ").1
+        == "{wording.clock(future.step)}:\n{drawing(future)}\n{ice(future)} You haven't played yet."
+    } else {
+      expect reply == `You have no tips. Type "bud".`
+    }
+
     _ = night.play(:card(played))
   }
 }
 
-fn announcement(who: Str, played: Action?) -> Text {
-  if played is some(:card(change)) { "{who} {wording.edit_name(change)}.\n" } else { "" }
+fn announcement(side: Side, played: Action?) -> Text {
+  (who, ending) = if side is :player { ("You", "") } else { ("The computer", "s") }
+  match played {
+    some(:card(change)) => "{who} play{ending} {wording.edit_name(change)}.\n"
+    some(:bud(bud)) => "{who} bud{ending} at {wording.bud_name(bud)}.\n"
+    none => ""
+  }
 }
 
 fn check_turn(shown: Str, night: Game) {
@@ -105,23 +124,23 @@ fn check_turn(shown: Str, night: Game) {
   }
 }
 
-test "each reply names every card that was played, and shows where that led" (
+test "each reply names every move that was made, and shows where that led" (
   seed: Int,
   moves: [Move; 16],
 ) {
   var night = Game(seed, :drowsy), duel = Session(Game(seed, :drowsy))
   for move in moves {
-    round = night.play(:card(move))
-    var told =
-      announcement("You play", round.player) + announcement("The computer plays", round.computer)
-    if night.wall.fern(:player).tips.is_empty() and night.wall.step < 16 {
+    line = duel.card_or_bud(move)
+    :play(chosen) = command.parse(line) else panic("the line is a move")
+    round = night.play(chosen)
+    var told = announcement(:player, round.player) + announcement(:computer, round.computer)
+    ours = night.wall.fern(:player)
+    if ours.tips.is_empty() and ours.buds == 0 and night.wall.step < 16 {
       told += "Your last tip has died, and the night goes on without you.\n"
-      while night.wall.step < 16 {
-        told += announcement("The computer plays", night.play(none).computer)
-      }
+      while night.wall.step < 16 { told += announcement(:computer, night.play(none).computer) }
     }
 
-    reply = duel.answer(typed(move))
+    reply = duel.answer(line)
     expect reply == told + duel.look()
     expect duel.night == night
     if night.wall.is_sunrise() { return }
@@ -240,4 +259,27 @@ test "the list agrees with trying every bud" {
   var duel = after(seed, moves)
   expected = listed_by_hand(edit duel)
   expect duel.answer("bud") == expected.join("\n")
+}
+
+test "a player with no tips must bud, and the night runs on once the buds are gone" {
+  var duel = after(19, "1s 2f 2s 1s 4f 1f")
+  expect duel.answer("1s") == `You have no tips. Type "bud".`
+  expect duel.answer("try 1s") == `You have no tips. Type "bud".`
+  expect duel.look().contains("step 7 of 16.")
+
+  first = duel.answer("bud h4 n")
+  expect first.contains("step 8 of 16. Ice: you 20, the computer 63.")
+  expect duel.night.wall.fern(:player).buds == 1
+
+  second = duel.answer("bud h4 n")
+  expect second.contains("Your last tip has died, and the night goes on without you.")
+  expect second.contains("Your fern:       20 squares")
+}
+
+test "a third bud is refused, even while the second one's stem lives" {
+  var duel = after(19, "1s 2f 2s 1s 4f 1f")
+  _ = duel.answer("bud h4 n")
+  best = duel.answer("bud")
+  expect duel.answer(best.cut(':').0).contains("\nstems   1 ")
+  expect duel.answer(each("bud", "bud h4 n", "try bud h4 n")) == "You have no buds left."
 }

@@ -66,6 +66,13 @@ pub fn Wall.is_alive(self, side: Side) -> Bool {
   not @fern(side).tips.is_empty()
 }
 
+// A side that's out makes no more moves tonight.
+pub fn Wall.is_out(self, side: Side) -> Bool {
+  claim result == (@fern(side).tips.size + @fern(side).buds == 0)
+
+  not @is_alive(side) and @fern(side).buds == 0
+}
+
 pub fn Wall.is_sunrise(self) -> Bool { @step == steps_per_night }
 
 // The side with more ice, or none if they're level.

@@ -2,7 +2,8 @@
 # Plays the built program, $PROGRAM. It runs in an empty folder.
 set -eu
 
-for _ in 1 2 3 4; do printf '1 stems\ntry 2 f\n2 fronds\n3 needles\n4n\n'; done > moves
+# The player's root is at j1. A line that's refused costs nothing, so there are some to spare.
+for _ in 1 2 3 4 5 6; do printf '1 stems\ntry 2 f\n2 fronds\n3 needles\n4n\nbud j1 n\n'; done > moves
 
 # The deepest search reaches sunrise, and a seed repeats its night.
 "$PROGRAM" --seed 7 --level sharp < moves > first
