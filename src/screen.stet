@@ -63,13 +63,25 @@ pub fn turn(tent: Wall, hand: Hand, ink: Ink) -> Text {
     lines.push(rule_row("{kind.name}s", habits(tent, :player, kind), habits(tent, :computer, kind)))
   }
 
-  lines.push("Your hand")
+  // The buds share a line, so that the opening leaves room to type on a terminal of 37.
+  buds = "Buds: you {tent.fern(:player).buds}, the computer {tent.fern(:computer).buds}."
+  lines.push("{"Your hand".pad_end(computer_column)}{buds}")
   for slot, card in hand {
     lines.push("  {slot + 1}  {wording.card_name(card).pad_end(12)}{wording.card_effect(card)}")
   }
 
-  lines.push("Play a card on a kind (\"2 stems\"), test it (\"try 2 stems\"), or type \"help\".")
+  lines.push(prompt(tent))
   lines.join("\n")
+}
+
+fn prompt(tent: Wall) -> Text {
+  if budding.refusal(tent, :player) is not none {
+    `Play a card on a kind ("2 stems"), test it ("try 2 stems"), or type "help".`
+  } else if tent.is_alive(:player) {
+    `Play a card ("2 stems"), test it ("try 2 stems"), or type "bud" or "help".`
+  } else {
+    `Wake a stem ("bud k9 ne"), test it ("try bud k9 ne"), or type "bud" or "help".`
+  }
 }
 
 pub fn preview(tent: Wall, action: Action, ink: Ink) -> Text {

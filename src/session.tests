@@ -50,7 +50,7 @@ test "the table of rules fits the terminal when both ferns are busy" {
   shown = duel.look()
   expect shown.contains("10 stretch, right in 1, feather in 2")
   expect shown.contains("14 stretch, right in 1, feather in 2")
-  for line in shown.lines() { expect line.char_count() <= 80 }
+  check_fit(shown)
 }
 
 test "trying a card looks ahead and plays nothing" {
@@ -103,9 +103,28 @@ fn announcement(side: Side, played: Action?) -> Text {
   }
 }
 
+fn offers(shown: Str, word: Str) -> Bool {
+  shown.lines().last() is some(prompt) and prompt.contains(word)
+}
+
+// The terminal's last line is the one that the player types on.
+fn check_fit(shown: Str) {
+  expect shown.lines().size < 37
+  for line in shown.lines() { expect line.char_count() <= 80 }
+}
+
+test "the opening fits 80 by 37" (seed: Int) {
+  check_fit("{screen.welcome(seed)}\n{after(seed, "").look()}")
+}
+
 fn check_turn(shown: Str, night: Game) {
   tent = night.wall
   expect shown.contains(", step {tent.step + 1} of 16. {ice(tent)}\n{drawing(tent)}\n")
+
+  (ours, theirs) = (tent.fern(:player), tent.fern(:computer))
+  expect shown.contains("Buds: you {ours.buds}, the computer {theirs.buds}.")
+  expect offers(shown, "bud") == (ours.buds > 0 and shown.contains("\nstems   0 "))
+  expect offers(shown, "card") == (ours.tips.size > 0)
 
   // A long row of the table goes on to a second line, which is indented further than the hand.
   joined = shown.replace("\n   ", " ")
@@ -144,6 +163,7 @@ test "each reply names every move that was made, and shows where that led" (
     expect reply == told + duel.look()
     expect duel.night == night
     if night.wall.is_sunrise() { return }
+    check_fit(reply)
     check_turn(duel.answer("look"), night)
   }
 }
@@ -210,6 +230,7 @@ test "a bud takes the place of a card, and obeys the stems' rule at once" {
   reply = duel.answer("BUD F9 SE")
   expect reply.starts_with("You bud at f9 se.\nThe computer plays straight on stems.\n")
   expect reply.contains("step 7 of 16. Ice: you 37, the computer 27.")
+  expect reply.contains("Buds: you 1, the computer 2.")
   expect mark_at(reply, "h", 11) == "S↘"
   expect mark_at(reply, "f", 10) == "F→" and mark_at(reply, "g", 9) == "F↓"
   expect mark_at(reply, "f", 9) == mark_at(before, "f", 9)
@@ -269,7 +290,7 @@ test "a player with no tips must bud, and the night runs on once the buds are go
 
   first = duel.answer("bud h4 n")
   expect first.contains("step 8 of 16. Ice: you 20, the computer 63.")
-  expect duel.night.wall.fern(:player).buds == 1
+  expect first.contains("Buds: you 1,")
 
   second = duel.answer("bud h4 n")
   expect second.contains("Your last tip has died, and the night goes on without you.")
@@ -282,4 +303,9 @@ test "a third bud is refused, even while the second one's stem lives" {
   best = duel.answer("bud")
   expect duel.answer(best.cut(':').0).contains("\nstems   1 ")
   expect duel.answer(each("bud", "bud h4 n", "try bud h4 n")) == "You have no buds left."
+}
+
+test "the prompt offers a bud once the last stem has died" {
+  expect not offers(after(31, "").look(), "bud")
+  expect offers(stemless().look(), "bud")
 }
