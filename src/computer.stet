@@ -1,6 +1,9 @@
-// The computer's choice of edit. It's given only the wall and its own hand.
+// The computer's choice of move. It's given only the wall and its own hand.
+import ./budding { Bud }
 import ./canvas { Side }
+import ./choice { Choice }
 import ./deck { Hand, Move, Slot, hand_size }
+import ./grid { Heading }
 import ./rules { Kind, steps_per_night }
 import ./wall { Wall }
 
@@ -18,12 +21,37 @@ table promise(kind: Kind) -> Int {
   :needle => 0
 }
 
-// It supposes that the other fern's rules stay as they are. Of equal moves, it takes the first.
-pub fn choose(tent: Wall, side: Side, hand: Hand, level: Level) -> Move {
+// It supposes that the other side makes no move. Of equal choices, it takes the first.
+pub fn choose(tent: Wall, side: Side, hand: Hand, level: Level) -> Choice? {
   require not tent.is_sunrise()
 
+  // Its choice is legal, and it only passes if none is.
+  claim if result is some(chosen) { chosen.is_legal(tent, side) }
+  claim every option: Choice {
+    if option.is_legal(tent, side) { result is not none }
+  }
+
   search = Search { side, hand, level }
-  moves(used: []).max_by(move => search.value(tent, move, used: [])) else panic("a hand has cards")
+  options(tent, side).max_by(option => match option {
+    :card(move) => search.value(tent, move, used: [])
+    :bud(bud) => judge(tent.forecast(side, :bud(bud), level.steps), side)
+  })
+}
+
+// The cards come first, so that a bud has to score strictly more than any plan.
+fn options(tent: Wall, side: Side) -> List<Choice> {
+  claim every option: Choice { result.has(option) == option.is_legal(tent, side) }
+
+  var found = List<Choice>()
+  if tent.is_alive(side) {
+    for move in moves(used: []) { found.push(:card(move)) }
+  }
+
+  for at in budding.sites(tent, side) {
+    for heading in Heading.all { found.push(:bud(Bud { at, heading })) }
+  }
+
+  found
 }
 
 fn moves(used: [Slot]) -> List<Move> {
@@ -54,11 +82,13 @@ fn Search.value(self, before: Wall, move: Move, used: [Slot]) -> Int {
   played = used + [move.slot]
   if played.size == @level.edits or tent.is_sunrise() {
     tent.grow_for(@level.steps - played.size)
-    return prospects(tent, @side) - prospects(tent, @side.rival())
+    return judge(tent, @side)
   }
 
   moves(played).map(next => @value(tent, next, played)).max() else panic("a search leaves a card")
 }
+
+fn judge(tent: Wall, side: Side) -> Int { prospects(tent, side) - prospects(tent, side.rival()) }
 
 // A guess at a side's coverage at sunrise, in quarters of a square. At sunrise it's exact.
 fn prospects(tent: Wall, side: Side) -> Int {

@@ -9,7 +9,7 @@ test "it finds an edit that only pays in the third step" {
   var tent = Wall(8, Breath { center: Point { x: 12, y: 3 } })
   hand: Hand = [:turn(:straight), :turn(:straight), :grow(:dash), :turn(:straight)]
   tent.apply(:computer, Edit { card: :grow(:dash), kind: :stem })
-  expect choose(tent, :computer, hand, :drowsy) == Move { slot: 2, kind: :frond }
+  expect choose(tent, :computer, hand, :drowsy) == :card(Move { slot: 2, kind: :frond })
 }
 
 test "it saves a stem that's growing toward breath" {
@@ -21,7 +21,7 @@ test "it saves a stem that's growing toward breath" {
 
   hand: Hand = [:turn(:straight), :grow(:stretch), :turn(:curl_left), :turn(:straight)]
   for _ in 0..3 {
-    move = choose(tent, :computer, hand, level)
+    some(:card(move)) = choose(tent, :computer, hand, level) else panic("the stem has died")
     tent.apply(:computer, Edit { card: hand[move.slot], kind: move.kind })
     tent.grow()
   }
@@ -69,14 +69,48 @@ fn lead_after(start: Wall, hand: Hand, plan: [Move], steps: Int) -> Int {
   worth(tent, :computer) - worth(tent, :player)
 }
 
-fn plain_choice(tent: Wall, hand: Hand, level: Level) -> Move? {
+// The first of the best buds, and its score.
+fn plain_bud(start: Wall, steps: Int) -> (Bud, Int)? {
+  var best: (Bud, Int)? = none
+  for n in 0..17 * 29 * 8 {
+    bud = Bud { at: Point { x: n / 8 % 29, y: n / 8 / 29 }, heading: Heading.all[n % 8] }
+    if budding.refusal_at(start, :computer, bud.at) is not none { continue }
+
+    var tent = copy start
+    tent.wake(:computer, bud)
+    for _ in 0..min(steps, 16 - start.step) { tent.grow() }
+    lead = worth(tent, :computer) - worth(tent, :player)
+    if not (best is some((_, most)) and most >= lead) { best = (bud, lead) }
+  }
+
+  best
+}
+
+fn plain_choice(tent: Wall, hand: Hand, level: Level) -> Choice? {
   (cards, steps) = foresight(level)
-  plans(cards).max_by(plan => lead_after(tent, hand, plan, steps)).map(plan => plan[0])
+  best_bud = plain_bud(tent, steps)
+  if tent.fern(:computer).tips.is_empty() { return :bud((try best_bud).0) }
+
+  all = plans(cards)
+  plan = try all.max_by(one => lead_after(tent, hand, one, steps))
+  if best_bud is some((bud, lead)) and lead > lead_after(tent, hand, plan, steps) {
+    :bud(bud)
+  } else {
+    :card(plan[0])
+  }
+}
+
+fn make_move(edit tent: Wall, side: Side, edit cards: Deck, chosen: Choice?) {
+  match chosen {
+    some(:card(move)) => tent.apply(side, Edit { card: cards.play(move.slot), kind: move.kind })
+    some(:bud(bud)) => tent.wake(side, bud)
+    none => {}
+  }
 }
 
 // The seeds are fixed, so that a quick run tries them all. The player is good enough to stay alive
 // until the ferns meet, since only then can the computer's card affect the other fern.
-test "each level starts the plan that puts it furthest ahead of the other fern" {
+test "each level takes the plan or the bud that puts it furthest ahead of the other fern" {
   set_time_limit(120s)
   (level, seed) = (each(Level.all), each(0..8))
   var rng = random.new(seed), tent = Wall(7, Breath { center: Point { x: 9, y: 11 } })
@@ -86,8 +120,8 @@ test "each level starts the plan that puts it furthest ahead of the other fern" 
     their_move = choose(tent, :computer, theirs.hand, level)
     expect their_move == plain_choice(tent, theirs.hand, level)
 
-    tent.apply(:player, Edit { card: ours.play(our_move.slot), kind: our_move.kind })
-    tent.apply(:computer, Edit { card: theirs.play(their_move.slot), kind: their_move.kind })
+    make_move(edit tent, :player, edit ours, our_move)
+    make_move(edit tent, :computer, edit theirs, their_move)
     tent.grow()
   }
 }
@@ -97,14 +131,14 @@ fn winner(seed: Int, player: Level?, computer: Level) -> Side? {
   var rng = random.new(seed), tent = Wall(7, Breath { center: Point { x: 9, y: 11 } })
   var ours = Deck(edit rng), theirs = Deck(edit rng)
   while not tent.is_sunrise() {
-    our_move = match player {
+    our_move: Choice? = match player {
       some(level) => choose(tent, :player, ours.hand, level)
-      none => Move { slot: rng.below(hand_size), kind: Kind.all[rng.below(3)] }
+      none => :card(Move { slot: rng.below(hand_size), kind: Kind.all[rng.below(3)] })
     }
 
     their_move = choose(tent, :computer, theirs.hand, computer)
-    tent.apply(:player, Edit { card: ours.play(our_move.slot), kind: our_move.kind })
-    tent.apply(:computer, Edit { card: theirs.play(their_move.slot), kind: their_move.kind })
+    make_move(edit tent, :player, edit ours, our_move)
+    make_move(edit tent, :computer, edit theirs, their_move)
     tent.grow()
   }
 

@@ -18,7 +18,7 @@ pub type Game { pub readonly wall: Wall, level: Level, player_deck: Deck, comput
   // Neither deck runs out before sunrise.
   claim min(@player_deck.draws_left(), @computer_deck.draws_left()) >= steps_per_night - @wall.step
 
-// What each side played. A side whose fern has no living tips plays nothing.
+// What each side did. A side with neither tips nor buds does nothing.
 pub data Round { player: Action?, computer: Action? }
 
 // The stems start near the middle row, so that they'll meet, and the breath lies beside their way.
@@ -57,9 +57,22 @@ pub fn Game.play(edit self, move: Choice?) -> Round {
 
   // A bud leaves its side's hand and pile just as they were.
   claim if result.player is some(:bud(_)) { @player_deck == old @player_deck }
+  claim if result.computer is some(:bud(_)) { @computer_deck == old @computer_deck }
 
-  // The computer plays for as long as its fern lives, and searches this wall at the night's level.
-  claim (result.computer is not none) == (old @wall).is_alive(:computer)
+  // The computer buds under the same rules.
+  claim if result.computer is some(:bud(bud)) { budding.is_allowed(old @wall, :computer, bud.at) }
+
+  // The computer moves for as long as it can, and searches this wall at the night's level.
+  claim if (old @wall).is_alive(:computer) {
+    result.computer is not none
+  } else {
+    result.computer is not some(:card(_))
+  }
+
+  claim every at: Point {
+    if budding.is_allowed(old @wall, :computer, at) { result.computer is not none }
+  }
+
   claim before computer.choose(tent, side, hand, level) {
     identical(tent, old @wall)
       and side is :computer
@@ -69,8 +82,8 @@ pub fn Game.play(edit self, move: Choice?) -> Round {
 
   // It plays the move that the search found.
   claim if result.computer is some(action) {
-    last computer.choose returned found
-      and action == :card(found.edit_from((old @computer_deck).hand))
+    last computer.choose returned some(found)
+      and action == found.action_from((old @computer_deck).hand)
   }
 
   // The moves that are announced are the only ones, and they're in force as the ferns grow.
@@ -79,7 +92,9 @@ pub fn Game.play(edit self, move: Choice?) -> Round {
     .is_edit_of(earlier.fern(:player).rules, edit_in(result.player), earlier.step)
   claim @wall.fern(:computer).rules
     .is_edit_of(earlier.fern(:computer).rules, edit_in(result.computer), earlier.step)
-  claim growth.is_step(earlier.with_bud(:player, bud_in(result.player)).with_rules_of(@wall), @wall)
+  spec budded =
+    earlier.with_bud(:player, bud_in(result.player)).with_bud(:computer, bud_in(result.computer))
+  claim growth.is_step(budded.with_rules_of(@wall), @wall)
 
   // A fern that has died stays dead, unless it spends a bud.
   claim every side: Side {
@@ -103,8 +118,7 @@ pub fn Game.play(edit self, move: Choice?) -> Round {
 fn Game.computer_move(self) -> Choice? {
   require not @wall.is_sunrise()
 
-  if not @wall.is_alive(:computer) { return none }
-  :card(computer.choose(@wall, :computer, @computer_deck.hand, @level))
+  computer.choose(@wall, :computer, @computer_deck.hand, @level)
 }
 
 // Neither the player's hand nor the order of either pile affects the computer's move.

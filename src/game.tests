@@ -1,4 +1,6 @@
+import ./budding { Bud }
 import ./deck { Move }
+import ./grid { Heading }
 import ./rules { steps_per_night }
 
 test "a seed deals the same night again, and starts it level" (seed: Int) {
@@ -13,30 +15,51 @@ test "a stem that's left alone lives until it's near the other fern" (seed: Int)
   expect tent.fern(:player).tips.any(tip => tip.kind is :stem)
 }
 
-test "the computer plays the same card of its own, whatever the player holds and plays" (
-  seed: Int,
-  moves: [(Move, Move); steps_per_night],
-) {
-  var night = Game(seed, :drowsy), rng = random.new(seed)
-  for (move, other_move) in moves {
-    var other = Game { ..night, player_deck: Deck(edit rng) }
-    (ours, theirs) = (night.player_hand(), night.computer_deck.hand)
-    was_alive = night.wall.is_alive(:computer)
-    round = night.play(:card(move))
+// The player buds on the chosen one of their allowed squares, or else plays the card.
+data Whim { move: Move, site: u8?, heading: Heading }
 
-    expect round.player == :card(Edit { card: ours[move.slot], kind: move.kind })
-    expect round.computer == other.play(:card(other_move)).computer
-    expect (round.computer is some(:card(change)) and theirs.has(change.card)) == was_alive
+fn Whim.on(self, tent: Wall) -> Choice {
+  sites = budding.sites(tent, :player)
+  if @site is some(number) and not sites.is_empty() {
+    :bud(Bud { at: sites[number % sites.size], heading: @heading })
+  } else {
+    :card(@move)
   }
 }
 
-test "the cards that are announced are enough to replay a night" (
+test "the computer makes the same move of its own, whatever the player holds and does" (
   seed: Int,
-  moves: [Move?; steps_per_night],
+  whims: [(Whim, Whim); steps_per_night],
+) {
+  var night = Game(seed, :drowsy), rng = random.new(seed)
+  for (whim, other_whim) in whims {
+    var other = Game { ..night, player_deck: Deck(edit rng) }
+    (ours, theirs) = (night.player_hand(), night.computer_deck.hand)
+    before = copy night.wall.fern(:computer)
+    chosen = whim.on(night.wall)
+    round = night.play(chosen)
+
+    expect round.player == match chosen {
+      :card(move) => Action.card(Edit { card: ours[move.slot], kind: move.kind })
+      :bud(bud) => Action.bud(bud)
+    }
+
+    expect round.computer == other.play(other_whim.on(other.wall)).computer
+    match round.computer {
+      some(:card(change)) => expect theirs.has(change.card) and before.tips.size > 0
+      some(:bud(_)) => expect night.wall.fern(:computer).buds == before.buds - 1
+      none => expect before.tips.size == 0 and before.buds == 0
+    }
+  }
+}
+
+test "the moves that are announced are enough to replay a night" (
+  seed: Int,
+  whims: [Whim?; steps_per_night],
 ) {
   var night = Game(seed, :drowsy), replay = Game(seed, :drowsy).wall
-  for move in moves {
-    round = night.play(move.map(one => Choice.card(one)))
+  for whim in whims {
+    round = night.play(whim.map(one => one.on(replay)))
     if round.computer is some(action) { replay.perform(:computer, action) }
     if round.player is some(action) { replay.perform(:player, action) }
     replay.grow()
@@ -50,19 +73,20 @@ test "the computer plays what a search at the night's level finds" {
   while not night.wall.is_sunrise() and night.wall.is_alive(:computer) {
     hand = night.computer_deck.hand
     best = computer.choose(night.wall, :computer, hand, level)
-    expect night.play(none).computer == :card(Edit { card: hand[best.slot], kind: best.kind })
+    expect night.play(none).computer == best.map(one => one.action_from(hand))
   }
 }
 
-test "the computer plays on without a stem, and without a rival, until its last tip dies" {
+test "the computer plays on without a stem, and without a rival, while it has tips or buds" {
   var stemless_rounds = 0, lone_rounds = 0
   for seed in 0..20 {
     var night = Game(seed, :drowsy)
     while not night.wall.is_sunrise() {
       tips = night.wall.fern(:computer).tips
+      buds = night.wall.fern(:computer).buds
       is_alone = night.wall.fern(:player).tips.is_empty()
       has_played = night.play(:card(Move { slot: 0, kind: :stem })).computer is not none
-      expect has_played == (tips.size > 0)
+      expect has_played == (tips.size > 0 or buds > 0)
 
       if has_played and tips.all(tip => tip.kind is not :stem) { stemless_rounds += 1 }
       if has_played and is_alone { lone_rounds += 1 }

@@ -160,8 +160,10 @@ pub fn plays(round: Round) -> List<Text> {
     none => {}
   }
 
-  if round.computer is some(:card(change)) {
-    lines.push("The computer plays {wording.edit_name(change)}.")
+  match round.computer {
+    some(:card(change)) => lines.push("The computer plays {wording.edit_name(change)}.")
+    some(:bud(bud)) => lines.push("The computer buds at {wording.bud_name(bud)}.")
+    none => {}
   }
 
   lines

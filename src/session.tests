@@ -295,6 +295,7 @@ test "a player with no tips must bud, and the night runs on once the buds are go
   second = duel.answer("bud h4 n")
   expect second.contains("Your last tip has died, and the night goes on without you.")
   expect second.contains("Your fern:       20 squares")
+  expect second.contains("The computer's:  216 squares")
 }
 
 test "a third bud is refused, even while the second one's stem lives" {
@@ -308,4 +309,47 @@ test "a third bud is refused, even while the second one's stem lives" {
 test "the prompt offers a bud once the last stem has died" {
   expect not offers(after(31, "").look(), "bud")
   expect offers(stemless().look(), "bud")
+}
+
+test "the computer buds when that beats its best plan" {
+  var duel = after(259, "2f 1s 3f 1s 3f 4f")
+  reply = duel.answer("1s")
+  expect reply.starts_with("You play dash on stems.\nThe computer buds at e25 ne.\n")
+  expect reply.contains("step 8 of 16. Ice: you 35, the computer 65.")
+  expect reply.contains("Buds: you 2, the computer 1.")
+  expect mark_at(reply, "d", 26) == "s↗"
+}
+
+test "the computer keeps its buds when a card does as well" {
+  var duel = after(33, "1f ".repeat(9))
+  tips = duel.night.wall.fern(:computer).tips
+  expect Kind.all.filter(kind => tips.any(tip => tip.kind == kind)) == [:frond, :needle]
+
+  reply = duel.answer("1f")
+  expect reply.contains("\nThe computer plays pause on fronds.\n")
+  expect reply.contains("Buds: you 2, the computer 2.")
+}
+
+test "both sides can bud in one step" {
+  var duel = after(38, "3f 4s 1f 2f 4f 1s 1f 4s 1f")
+  reply = duel.answer("bud a2 s")
+  expect reply.starts_with("You bud at a2 s.\nThe computer buds at k20 w.\n")
+  expect reply.contains("step 11 of 16. Ice: you 50, the computer 102.")
+  expect reply.contains("Buds: you 1, the computer 1.")
+}
+
+test "a computer with no tips buds, even in the last step" {
+  var duel = after(2, "2s 2s 4n 3f 4n 2f 4s 4s 4n 1f 2n 2n 3n", :sharp)
+  expect duel.answer("bud n12 n").contains("\nThe computer buds at m16 w.\n")
+  expect duel.answer("1f").contains("step 16 of 16.")
+  expect not duel.night.wall.is_alive(:computer)
+
+  // So near sunrise, most of the best buds are ties.
+  expected = listed_by_hand(edit duel)
+  expect duel.answer("bud") == expected.join("\n")
+
+  reply = duel.answer("bud b4 ne")
+  expect reply.contains("\nThe computer buds at a22 s.\n")
+  expect reply.contains("Your fern:       178 squares")
+  expect reply.contains("The computer's:  221 squares")
 }
