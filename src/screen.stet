@@ -1,5 +1,5 @@
 // The blocks of lines that the game prints. None of them ends with a newline.
-import ./budding { Bud }
+import ./budding { Bud, buds_per_night }
 import ./canvas { Side }
 import ./choice { Action }
 import ./deck { Hand }
@@ -43,12 +43,20 @@ pub fn help() -> Text {
     A tip dies where it meets any ice, another tip, the edge or warm breath.
     Breath swells and shrinks every 4 steps, and kills any tip that it swells over.
     It's drawn as the coming step will find it.
-    A square that both ferns reach at once goes to neither.
+    A square that both ferns reach at once goes to neither. It's a seam for good.
+    A dash touches both squares at once, even beyond a seam.
+
+    Each side has {buds_per_night} buds a night. When you have no stem, you may bud in place of
+    a card, and with no tips you must. A bud wakes a stem on your own cold ice with
+    no tip on it, and it obeys your stems' rule at once. Name a row (a to q), a
+    column (1 to 29) and a direction (n, ne, e, se, s, sw, w or nw).
 
     {legend}
 
       2 stems       play your second card on your stems (or just 2s)
       try 2 stems   see where that would lead in {preview_steps} steps, without playing it
+      bud k9 ne     wake a stem on k9, heading north-east (or try bud k9 ne)
+      bud           list your {listed_buds} best buds, with the ice that try would show
       look          show the wall and your hand again
       quit          leave the tent
     """

@@ -170,7 +170,11 @@ test "each reply names every move that was made, and shows where that led" (
 
 test "help prints the rules" {
   var duel = Session(Game(7, :awake))
-  expect duel.answer("help").contains("A square that both ferns reach at once goes to neither.")
+  rules = duel.answer("help")
+  check_fit(rules)
+  expect rules.contains("A square that both ferns reach at once goes to neither.")
+  expect rules.contains("A dash touches both squares at once, even beyond a seam.")
+  expect rules.contains("Each side has 2 buds a night.") and rules.contains("\n  bud k9 ne ")
 }
 
 fn after(seed: Int, moves: Str, level: Level = :awake) -> Session {

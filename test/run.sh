@@ -12,6 +12,12 @@ cmp first second
 grep -q '^06:00. SUNRISE$' first
 tail -n 1 first | grep -q '^The first light falls'
 
+# Each reply comes within a second, even at sharp. This night's last reply was the slowest in 900
+# nights, since the computer then plays on alone.
+printf '%s\n' 2s 2f 1n 4f 4n 3n bud 'bud h1 w' bud 'bud j8 w' > slowest
+timeout 1 "$PROGRAM" --seed 855 --level sharp < slowest > timed
+grep -q SUNRISE timed
+
 # Color is only for a terminal.
 if grep -q "$(printf '\033')" first; then
   echo "escape codes were written to a file"
