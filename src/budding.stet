@@ -1,6 +1,6 @@
 // When and where a side may wake a new stem from its old ice.
 import ./canvas { Side }
-import ./grid { Heading, Point, height, width }
+import ./grid { Heading, Point }
 import ./wall { Wall }
 
 pub const buds_per_night = 2
@@ -46,12 +46,5 @@ pub fn refusal_at(tent: Wall, side: Side, at: Point) -> Refusal? {
 pub fn sites(tent: Wall, side: Side) -> List<Point> {
   claim every at: Point { result.has(at) == is_allowed(tent, side, at) }
 
-  var found = List<Point>()
-  for y in 0..height {
-    for x in 0..width {
-      if refusal_at(tent, side, Point { x, y }) is none { found.push(Point { x, y }) }
-    }
-  }
-
-  found
+  grid.points().filter(at => refusal_at(tent, side, at) is none)
 }

@@ -2,7 +2,8 @@
 import ./budding { Bud, Refusal }
 import ./canvas { Side }
 import ./deck { Hand, Move }
-import ./rules { Edit }
+import ./fern { Fern, Tip }
+import ./rules { Edit, Step }
 import ./wall { Wall }
 
 // What a side decides in private, where a card is a place in its hand.
@@ -38,6 +39,10 @@ pub spec fn edit_in(action: Action?) -> Edit? {
   if action is some(:card(change)) { change } else { none }
 }
 
-pub spec fn bud_in(action: Action?) -> Bud? {
-  if action is some(:bud(bud)) { bud } else { none }
+// A card changes one rule, and a bud is spent to add one stem. Neither changes anything else.
+pub spec fn has_made(plant: Fern, earlier: Fern, action: Action?, step: Step) -> Bool {
+  if not plant.rules.is_edit_of(earlier.rules, edit_in(action), step) { return false }
+  some(:bud(bud)) = action else return plant.tips == earlier.tips and plant.buds == earlier.buds
+  stem = Tip { at: bud.at, heading: bud.heading, kind: :stem, age: 0 }
+  plant.tips == earlier.tips + [stem] and plant.buds == earlier.buds - 1
 }

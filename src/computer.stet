@@ -3,7 +3,7 @@ import ./budding { Bud }
 import ./canvas { Side }
 import ./choice { Choice }
 import ./deck { Hand, Move, Slot, hand_size }
-import ./grid { Heading }
+import ./grid { Heading, Point }
 import ./rules { Kind, steps_per_night }
 import ./wall { Wall }
 
@@ -27,31 +27,51 @@ pub fn choose(tent: Wall, side: Side, hand: Hand, level: Level) -> Choice? {
 
   // Its choice is legal, and it only passes if none is.
   claim if result is some(chosen) { chosen.is_legal(tent, side) }
-  claim every option: Choice {
-    if option.is_legal(tent, side) { result is not none }
+  claim if tent.is_alive(side) { result is not none }
+  claim every at: Point {
+    if budding.is_allowed(tent, side, at) { result is not none }
   }
 
-  search = Search { side, hand, level }
-  options(tent, side).max_by(option => match option {
-    :card(move) => search.value(tent, move, used: [])
-    :bud(bud) => judge(tent.forecast(side, :bud(bud), level.steps), side)
-  })
+  // The cards come first, so that a bud has to score strictly more than any plan.
+  options = card_options(tent, Search { side, hand, level }) + bud_options(tent, side, level)
+  options.max_by(option => option.score)?.choice
 }
 
-// The cards come first, so that a bud has to score strictly more than any plan.
-fn options(tent: Wall, side: Side) -> List<Choice> {
-  claim every option: Choice { result.has(option) == option.is_legal(tent, side) }
+data Option { choice: Choice, score: Int }
 
-  var found = List<Choice>()
-  if tent.is_alive(side) {
-    for move in moves(used: []) { found.push(:card(move)) }
+fn card_options(tent: Wall, search: Search) -> List<Option> {
+  require not tent.is_sunrise()
+  claim every option in result { option.choice.is_legal(tent, search.side) }
+  claim if tent.is_alive(search.side) { result.size > 0 }
+
+  if not tent.is_alive(search.side) { return [] }
+  openings = moves(used: [])
+  prove openings.has(Move { slot: 0, kind: :stem })
+  openings.map(move => Option { choice: :card(move), score: search.value(tent, move, used: []) })
+}
+
+fn bud_options(tent: Wall, side: Side, level: Level) -> List<Option> {
+  claim every option in result { option.choice.is_legal(tent, side) }
+  claim every at: Point {
+    if budding.is_allowed(tent, side, at) { result.size > 0 }
   }
 
-  for at in budding.sites(tent, side) {
-    for heading in Heading.all { found.push(:bud(Bud { at, heading })) }
+  var options = List<Option>()
+  for done, at in budding.sites(tent, side) {
+    invariant every option in options { option.choice.is_legal(tent, side) }
+    invariant options.size == 8 * done
+
+    for turns, heading in Heading.all {
+      invariant every option in options { option.choice.is_legal(tent, side) }
+      invariant options.size == 8 * done + turns
+
+      bud = Bud { at, heading }
+      future = tent.forecast(side, :bud(bud), level.steps)
+      options.push(Option { choice: :bud(bud), score: judge(future, side) })
+    }
   }
 
-  found
+  options
 }
 
 fn moves(used: [Slot]) -> List<Move> {

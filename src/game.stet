@@ -3,7 +3,7 @@ import random
 import ./breath { Breath }
 import ./budding
 import ./canvas { Side }
-import ./choice { Action, Choice, bud_in, edit_in }
+import ./choice { Action, Choice, edit_in }
 import ./computer { Level }
 import ./deck { Deck, Hand }
 import ./grid { Point, height }
@@ -92,9 +92,7 @@ pub fn Game.play(edit self, move: Choice?) -> Round {
     .is_edit_of(earlier.fern(:player).rules, edit_in(result.player), earlier.step)
   claim @wall.fern(:computer).rules
     .is_edit_of(earlier.fern(:computer).rules, edit_in(result.computer), earlier.step)
-  spec budded =
-    earlier.with_bud(:player, bud_in(result.player)).with_bud(:computer, bud_in(result.computer))
-  claim growth.is_step(budded.with_rules_of(@wall), @wall)
+  claim growth.is_round(earlier, @wall, result.player, result.computer)
 
   // A fern that has died stays dead, unless it spends a bud.
   claim every side: Side {
@@ -109,9 +107,7 @@ pub fn Game.play(edit self, move: Choice?) -> Round {
     computer: spend(edit @computer_deck, reply),
   }
 
-  if round.player is some(action) { @wall.perform(:player, action) }
-  if round.computer is some(action) { @wall.perform(:computer, action) }
-  @wall.grow()
+  @wall.play_round(round.player, round.computer)
   round
 }
 

@@ -7,6 +7,28 @@ pub type Column = Int where 0 <= it < width
 pub type Row = Int where 0 <= it < height  // Row 0 is at the top.
 pub data Point { x: Column, y: Row }
 
+// Every square, by row and then by column.
+pub fn points() -> List<Point> {
+  claim every point: Point { result.has(point) }
+
+  var found = List<Point>()
+  for y in 0..height {
+    invariant every point: Point {
+      if point.y < y { found.has(point) }
+    }
+
+    for x in 0..width {
+      invariant every point: Point {
+        if point.y < y or (point.y == y and point.x < x) { found.has(point) }
+      }
+
+      found.push(Point { x, y })
+    }
+  }
+
+  found
+}
+
 // What the player calls each row.
 pub const row_letters = "abcdefghijklmnopq"
 

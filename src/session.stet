@@ -65,6 +65,7 @@ pub fn Session.quit(edit self) -> Text {
 fn Session.play(edit self, move: Choice) -> Text {
   require not @is_over()
   proved require move.is_legal(@night.wall, :player)
+  claim @night.wall.step > old @night.wall.step
 
   var lines = screen.plays(@night.play(move))
 

@@ -110,18 +110,17 @@ pub fn Wall.apply(edit self, side: Side, change: Edit) {
   }
 }
 
-// This wall, with one more stem and one less bud on this side, if the bud is allowed.
-pub spec fn Wall.with_bud(self, side: Side, woken: Bud?) -> Wall {
-  bud = woken else return self
-  if not budding.is_allowed(self, side, bud.at) { return self }
-  stem = Tip { at: bud.at, heading: bud.heading, kind: :stem, age: 0 }
-  plant = Fern { ..@fern(side), tips: @fern(side).tips + [stem], buds: @fern(side).buds - 1 }
-  if side is :player { Wall { ..self, player: plant } } else { Wall { ..self, computer: plant } }
+// This wall is `earlier` once these moves have taken effect, and before anything grows.
+pub spec fn Wall.is_after(self, earlier: Wall, ours: Action?, theirs: Action?) -> Bool {
+  (@canvas, @breath, @step) == (earlier.canvas, earlier.breath, earlier.step)
+    and choice.has_made(@player, earlier.player, ours, @step)
+    and choice.has_made(@computer, earlier.computer, theirs, @step)
 }
 
 pub fn Wall.wake(edit self, side: Side, bud: Bud) {
   proved require budding.is_allowed(self, side, bud.at)
-  claim identical(self, (old self).with_bud(side, bud))
+  claim choice.has_made(@fern(side), (old self).fern(side), :bud(bud), @step)
+  claim @fern(side.rival()) == (old self).fern(side.rival())
 
   // A bud places no ice, and changes no square or rule.
   claim @canvas == old @canvas
@@ -190,6 +189,29 @@ pub fn Wall.grow(edit self) {
   @player.tips = fern.in_the_cold(our_tips, @breath, @step)
   @computer.tips = fern.in_the_cold(their_tips, @breath, @step)
   prove growth.has_right_ice(old self, self)
+}
+
+// Makes both sides' moves, and then grows both ferns.
+pub fn Wall.play_round(edit self, ours: Action?, theirs: Action?) {
+  require not @is_sunrise()
+  proved require if ours is some(:bud(bud)) { budding.is_allowed(self, :player, bud.at) }
+  proved require if theirs is some(:bud(bud)) { budding.is_allowed(self, :computer, bud.at) }
+  claim growth.is_round(old self, self, ours, theirs)
+  claim @step == old @step + 1
+  claim @player.rules.is_edit_of(old @player.rules, choice.edit_in(ours), old @step)
+  claim @computer.rules.is_edit_of(old @computer.rules, choice.edit_in(theirs), old @step)
+  claim every side: Side {
+    (old self).is_alive(side)
+      or not @is_alive(side)
+      or @fern(side).buds < (old self).fern(side).buds
+  }
+
+  if ours is some(action) { @perform(:player, action) }
+  if theirs is some(action) { @perform(:computer, action) }
+  spec moved = self
+  prove moved.is_after(old self, ours, theirs)
+  @grow()
+  prove growth.is_step(moved, self)
 }
 
 // Grows for this many steps, or until sunrise if that comes first.
