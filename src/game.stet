@@ -2,11 +2,11 @@
 import random
 import ./breath { Breath }
 import ./budding
-import ./canvas { Side }
+import ./canvas { Canvas, Side }
 import ./choice { Action, Choice, edit_in }
 import ./computer { Level }
 import ./deck { Deck, Hand }
-import ./grid { Point, height }
+import ./grid { Point, height, width }
 import ./growth
 import ./rules { Edit, steps_per_night }
 import ./wall { Wall }
@@ -18,12 +18,30 @@ pub type Game { pub readonly wall: Wall, level: Level, player_deck: Deck, comput
   // Neither deck runs out before sunrise.
   claim min(@player_deck.draws_left(), @computer_deck.draws_left()) >= steps_per_night - @wall.step
 
+  // Each fern has ice on its own edge, which the breath never reaches.
+  claim is_rooted(@wall.canvas, :player) and is_rooted(@wall.canvas, :computer)
+  claim 6 <= @wall.breath.center.x <= 11
+
+spec fn is_rooted(ice: Canvas, side: Side) -> Bool {
+  edge = if side is :player { 0 } else { width - 1 }
+  any at: Point {
+    at.x == edge and ice.at(at) is :ice(owner, _) and owner == side
+  }
+}
+
+proof fn roots_last(before: Canvas, after: Canvas) {
+  require after.keeps_ice_of(before), is_rooted(before, :player), is_rooted(before, :computer)
+
+  claim is_rooted(after, :player) and is_rooted(after, :computer)
+}
+
 // What each side did. A side with neither tips nor buds does nothing.
 pub data Round { player: Action?, computer: Action? }
 
 // The stems start near the middle row, so that they'll meet, and the breath lies beside their way.
 pub fn Game.new(seed: Int, level: Level) -> Game {
   claim result.level == level
+  claim every side: Side { result.wall.fern(side).buds == 2 }
 
   var rng = random.new(seed)
   root_row = height / 2 + rng.between(-2, 2)
@@ -108,6 +126,7 @@ pub fn Game.play(edit self, move: Choice?) -> Round {
   }
 
   @wall.play_round(round.player, round.computer)
+  proof roots_last(old @wall.canvas, @wall.canvas)
   round
 }
 
@@ -123,6 +142,13 @@ pub proof fn hidden_cards_are_ignored(one: Game, other: Game) {
   require one.computer_deck.hand == other.computer_deck.hand, not one.wall.is_sunrise()
 
   claim one.computer_move() == other.computer_move()
+}
+
+// A side that has to bud is never stuck for a square.
+pub proof fn forced_bud_has_a_site(night: Game, side: Side) {
+  require not night.wall.is_alive(side), night.wall.fern(side).buds > 0
+
+  claim any at: Point { budding.is_allowed(night.wall, side, at) }
 }
 
 fn spend(edit cards: Deck, move: Choice?) -> Action? {

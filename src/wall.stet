@@ -35,6 +35,8 @@ pub type Wall {
 // The player's fern starts on the left edge, and the computer's opposite it.
 pub fn Wall.new(root_row: Row, warmth: Breath) -> Wall {
   claim every side: Side { result.fern(side).buds == 2 }
+  claim result.canvas.is_ice_of(:player, 0, root_row)
+  claim result.canvas.is_ice_of(:computer, grid.width - 1, grid.height - 1 - root_row)
 
   left = Point { x: 0, y: root_row }
   right = left.opposite()
@@ -197,7 +199,7 @@ pub fn Wall.play_round(edit self, ours: Action?, theirs: Action?) {
   proved require if ours is some(:bud(bud)) { budding.is_allowed(self, :player, bud.at) }
   proved require if theirs is some(:bud(bud)) { budding.is_allowed(self, :computer, bud.at) }
   claim growth.is_round(old self, self, ours, theirs)
-  claim @step == old @step + 1
+  claim @step == old @step + 1 and @breath == old @breath
   claim @player.rules.is_edit_of(old @player.rules, choice.edit_in(ours), old @step)
   claim @computer.rules.is_edit_of(old @computer.rules, choice.edit_in(theirs), old @step)
   claim every side: Side {
