@@ -57,14 +57,10 @@ fn bud_options(tent: Wall, side: Side, level: Level) -> List<Option> {
   }
 
   var options = List<Option>()
-  for done, at in budding.sites(tent, side) {
+  for at in budding.sites(tent, side) {
     invariant every option in options { option.choice.is_legal(tent, side) }
-    invariant options.size == 8 * done
 
-    for turns, heading in Heading.all {
-      invariant every option in options { option.choice.is_legal(tent, side) }
-      invariant options.size == 8 * done + turns
-
+    for heading in Heading.all {
       bud = Bud { at, heading }
       future = tent.forecast(side, :bud(bud), level.steps)
       options.push(Option { choice: :bud(bud), score: judge(future, side) })

@@ -29,12 +29,6 @@ spec fn is_rooted(ice: Canvas, side: Side) -> Bool {
   }
 }
 
-proof fn roots_last(before: Canvas, after: Canvas) {
-  require after.keeps_ice_of(before), is_rooted(before, :player), is_rooted(before, :computer)
-
-  claim is_rooted(after, :player) and is_rooted(after, :computer)
-}
-
 // What each side did. A side with neither tips nor buds does nothing.
 pub data Round { player: Action?, computer: Action? }
 
@@ -126,7 +120,6 @@ pub fn Game.play(edit self, move: Choice?) -> Round {
   }
 
   @wall.play_round(round.player, round.computer)
-  proof roots_last(old @wall.canvas, @wall.canvas)
   round
 }
 

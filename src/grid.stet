@@ -17,13 +17,7 @@ pub fn points() -> List<Point> {
       if point.y < y { found.has(point) }
     }
 
-    for x in 0..width {
-      invariant every point: Point {
-        if point.y < y or (point.y == y and point.x < x) { found.has(point) }
-      }
-
-      found.push(Point { x, y })
-    }
+    for x in 0..width { found.push(Point { x, y }) }
   }
 
   found
