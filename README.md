@@ -7,17 +7,18 @@ computer does the same, and both ferns grow. Tips die where they meet ice or war
 a square that both ferns reach at once (`><`) goes to neither. More ice at sunrise wins.
 
 ```text
-:                                    ~~~~~~        \\  n↑f↑:
-:                                  ~~~~~~~~~~        \\║ ║ :
-:                                  ~~~~~~~~~~s←\\    ╬ \\║ :
-:        N↑N↑  F↗                  ~~~~~~~~~~    \\══════║ :
-:      ──│ │ /                       ~~~~~~        \\//  ║ :
-:        │ / ──N→                                    \\  ║ :
-:        / ────N→                              ════════════:
-:      /     │         F↗                    s↙      //  ║ :
-:────────────────────────S→                        //\\  ║ :
-:      \     │         F↘                        //══════║ :
-:        \ ────N→~~~~~~                        //    ╬ //║ :
+  +1---3---5---7---9---11--13--15--17--19--21--23--25--27--29+
+a :                                                          : a
+b :                                      ~~~~~~              : b
+c :                                    ~~~~~~~~~~s↖    s↑    : c
+d :                ┼                   ~~~~~~~~~~  \\  ║     : d
+e :        │     / │                   ~~~~~~~~~~    \\║     : e
+f :        │   /   / F→                  ~~~~~~  s←════\\  //: f
+g :        │ /   / F↓\                                   \\  : g
+h :        / ──/       S↘                              ╬ ════: h
+i :      /   /                                           //  : i
+j :──────────                                    s←════//  \\: j
+k :      \                                           //║     : k
 ```
 
 ## Playing
@@ -30,6 +31,9 @@ a square that both ferns reach at once (`><`) goes to neither. More ice at sunri
 |-|-|
 | `2 stems` or `2s` | play the second of your four cards on your stems |
 | `try 2 stems` | see where that would lead in four steps, without playing it |
+| `bud k9 ne` | wake a stem on square k9, heading north-east, in place of a card |
+| `try bud k9 ne` | see where that bud would lead |
+| `bud` | list the five best squares for a bud, each with its best direction |
 | `look` | show the wall and your hand again |
 | `help` | read the rules |
 | `quit` | leave |
@@ -38,7 +42,14 @@ a square that both ferns reach at once (`><`) goes to neither. More ice at sunri
 edits: `drowsy` tries one card for 3 steps, `awake` (the default) two cards for 4, and `sharp` three
 for 7. It suits a UTF-8 terminal of 80 by 37, and uses color there unless `NO_COLOR` is set.
 
-Guard your stems: they're the only tips that last, and only a split makes more.
+Guard your stems: they're the only tips that last, and only a split or a bud makes more.
+
+**Buds.** Each side has two a night. When you have no stem, you may spend one to wake a stem on any
+square of your own ice that's cold and has no tip on it. Rows are a to q from the top, columns are 1
+to 29 from the left, and the directions are n, ne, e, se, s, sw, w and nw. The new stem obeys your
+stems' rule in that same step, so it may turn at once, or meet ice and die. With no tips you must
+bud, and once you have neither tips nor buds the night runs on without you. The computer buds under
+the same rules, when it must or when a bud looks better than any of its plans.
 
 ## What's proved
 **Growth.** src/growth.stet says what one step has to do, and every round is proved to do it.
@@ -56,13 +67,20 @@ Guard your stems: they're the only tips that last, and only a split makes more.
 - Both of a round's cards are in force when the ferns grow in that round, for every tip of the kind
   that each was played on. No other rule changes, and a card places no ice.
 - Each side's card comes from its own hand, and is spent. Neither deck runs out before sunrise.
-- A line that's read as a move plays that move, and takes the night forward. No other line changes
-  the wall or a deck. You only miss a round once your fern has no tips.
+- A line that's read as a legal move plays that move, and takes the night forward. No other line
+  changes the wall, a deck or the buds. A side with no tips plays no card. You only miss a round once
+  you have neither tips nor buds.
+
+**Buds.**
+- Each side starts with two, spends one each time that it buds, and never gets one back.
+- A side can bud if it has a bud and no stem, on its own cold ice with no tip on it, and only then.
+- Waking a bud adds one stem, on the square and with the heading that were chosen, before the ferns
+  grow in that round. It places no ice, and changes no square, rule, hand or pile.
+- A side that has a bud and no tips always has a square for it.
 
 **The computer.**
-- Its choice doesn't depend on your hand, on the card that you play in that step, or on the order of
-  either pile.
-- It plays in each round that its fern begins with a tip. Its search is given that round's wall, its
+- Its choice doesn't depend on your hand, on your move in that step, or on the order of either pile.
+- It moves in each round that it begins with a tip or a bud. Its search is given that round's wall, its
   own hand and the level that the game was made with, and it plays the move that the search finds.
 
 **Sunrise.** A side's count is the number of squares with its ice, and the higher count wins.
@@ -72,11 +90,13 @@ Guard your stems: they're the only tips that last, and only a split makes more.
   the pace, angles, rhythms and lifetimes, and what kind of tip a fork makes. They don't rule out a
   tip being listed twice, or say how the night starts. Tests cover these by comparing whole nights
   with a separate, plain model, and by replaying them with the sides swapped.
-- The search is proved never to try a card that it has marked as used. That it finds the best plan
-  for its level is only tested, against a separate, plain search. So is that each level usually beats
-  the one below.
+- The search is proved never to try a card that it has marked as used. That it finds the best plan or
+  bud for its level is only tested, against a separate, plain search. So is that each level usually
+  beats the one below.
 - Reading options and commands, shuffling, and all that's printed are only tested. The tests check
-  each square of the picture, the cards that are announced, the wall that `try` shows, every possible
-  percentage and each verdict.
+  each square and label of the picture, the moves that are announced, which refusal is given, the wall
+  that `try` shows, the list of best buds, the size of each screen, every possible percentage and each
+  verdict.
+- That a reply comes within a second is only tested, on the slowest night that we found at `sharp`.
 - Nothing can grow after sunrise, and the game's own code can only panic at its four calls of `panic`.
   The proofs don't cover those or the libraries, or say that the search ends.
