@@ -29,6 +29,23 @@ test "it saves a stem that's growing toward breath" {
   expect tent.fern(:computer).tips.any(tip => tip.kind is :stem)
 }
 
+test "with no tips it buds, and with no buds either it passes" {
+  level = each(Level.all)
+  hand: Hand = [:grow(:dash); 4]
+
+  // Its root is in a corner, and each of its stems runs off the wall at once.
+  var tent = Wall(0, Breath { center: Point { x: 14, y: 8 } })
+  tent.apply(:computer, Edit { card: :turn(:curl_left), kind: :stem })
+  tent.grow()
+  for _ in 0..2 {
+    expect choose(tent, :computer, hand, level) is some(:bud(_))
+    tent.wake(:computer, Bud { at: Point { x: 28, y: 16 }, heading: :south_east })
+    tent.grow()
+  }
+
+  expect choose(tent, :computer, hand, level) is none
+}
+
 // A slow, plain search to compare with. It takes its numbers from README.md and not from `Level`,
 // lists whole plans first, and plays each one from the start.
 table foresight(level: Level) -> (Int, Int) {

@@ -45,10 +45,11 @@ test "the computer makes the same move of its own, whatever the player holds and
     }
 
     expect round.computer == other.play(other_whim.on(other.wall)).computer
+    expect (round.computer is none) == (before.tips.size == 0 and before.buds == 0)
     match round.computer {
       some(:card(change)) => expect theirs.has(change.card) and before.tips.size > 0
       some(:bud(_)) => expect night.wall.fern(:computer).buds == before.buds - 1
-      none => expect before.tips.size == 0 and before.buds == 0
+      none => {}
     }
   }
 }
