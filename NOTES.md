@@ -1,8 +1,9 @@
 # Notes
 
 ## Open questions
-- Should a `try` whose four steps reach sunrise letter its rows and number its columns? Here it does,
-  since I still have a move to choose. Only the night's last picture goes without.
+- Should a seam, or a lone square of the other fern's ice, frost over when one fern closes it in? The
+  ticket calls "any square that a fern doesn't hold" a pinhole, but rules 1 and 2 below, which SPEC.md
+  gives too, forbid both. Here they stay as they are, and only a bare square frosts over.
 
 ## Rules that must always hold
 1. Ice once formed never changes owner.
@@ -16,6 +17,9 @@
 9. Neither side buds more than twice a night, while it has a stem, or anywhere but on its own cold
    ice with no tip on it.
 10. Waking a bud places no ice, and changes no square, rule or card.
+11. No pinhole frosts over before the last step has grown.
+12. The rule for pinholes is the same for both ferns.
+13. The counts and the verdict at sunrise agree with the picture.
 
 ## Other rules
 - The wall is 29 squares by 17, and its roots and breath look the same upside down.
@@ -45,6 +49,7 @@
   sunrise once the player has neither tips nor buds.
 - Before sunrise, each picture letters its rows and numbers every second column. Each turn shows both
   sides' buds, and its prompt offers only the kinds of move that the player may make.
+- A `try` that reaches sunrise keeps its letters and numbers. Only the night's last picture has none.
 - The opening and each turn fit 80 by 37, with the line that the player types on.
 - If the player's rule is too long for its column in the table, the computer's goes on the next line.
 - Equal coverage is a draw.
@@ -65,3 +70,14 @@
   judges it as it does a plan. It buds if the best scores strictly more than its best plan, or if it
   has no tips. Ties among buds go as above. Its plans hold no buds, and it expects none from the player.
 - Every reply comes within a second, even at sharp.
+
+### Pinholes
+- A pinhole is a bare, cold square with one fern's ice above, below, left and right of it. Diagonals
+  don't matter. On an edge it needs only its three neighbors, and in a corner its two. A gap of two
+  squares or more isn't one, and nor is a square beside a seam.
+- Once the sixteenth step has grown, every pinhole becomes ice of the fern around it, and counts in the
+  coverage, the percentages and the verdict. The player's are drawn `* ` and the computer's `**`, each
+  in its side's color.
+- Between its picture and the coverage, sunrise prints how many each side gained, even if it's none.
+- A `try`, the list of buds and the computer's search count both sides' pinholes if they reach sunrise,
+  and otherwise none. Such a `try` draws them, but has no `Pinholes` line.
