@@ -1,5 +1,7 @@
 // The squares of the wall and the ice on them. Only this module can change a square.
+import ./breath { Breath }
 import ./grid { Heading, Point, height, width }
+import ./rules { Step }
 
 pub type Side = player | computer
 
@@ -9,8 +11,9 @@ pub fn Side.rival(self) -> Side {
   if self is :player { :computer } else { :player }
 }
 
-// Ice is drawn along the way that it grew. A knot is where tips of one fern met each other.
-pub type Shape = line(Heading) | knot
+// Ice is drawn along the way that it grew. A knot is where tips of one fern met each other, and a
+// pinhole is a square that frosted over with no tip.
+pub type Shape = line(Heading) | knot | pinhole
 
 // A seam is a square that both ferns reached at once. It's frozen, but belongs to neither.
 pub type Square = bare | seam | ice(Side, Shape)
@@ -137,6 +140,53 @@ fn settle(point: Point, player: [Touch], computer: [Touch]) -> Square {
 fn shape_at(point: Point, touches: [Touch]) -> Shape? {
   first = try touches.first_where(touch => touch.at == point)
   if touches.count(touch => touch.at == point) == 1 { :line(first.heading) } else { :knot }
+}
+
+// The rule in the terms that the claims use. It mustn't call `enclosing_side`, which it judges.
+pub spec fn Canvas.is_closed_in(self, side: Side, at: Point) -> Bool {
+  (at.y == 0 or @is_ice_of(side, at.x, at.y - 1))
+    and (at.y == height - 1 or @is_ice_of(side, at.x, at.y + 1))
+    and (at.x == 0 or @is_ice_of(side, at.x - 1, at.y))
+    and (at.x == width - 1 or @is_ice_of(side, at.x + 1, at.y))
+}
+
+// Each bare, cold square that a fern had closed in is now its pinhole, and no other has changed.
+pub spec fn Canvas.is_frosted(self, earlier: Canvas, warmth: Breath, step: Step) -> Bool {
+  every point: Point {
+    can_freeze = earlier.at(point) is :bare and not warmth.warms(point, step)
+    if can_freeze and earlier.is_closed_in(:player, point) {
+      @at(point) is :ice(:player, :pinhole)
+    } else if can_freeze and earlier.is_closed_in(:computer, point) {
+      @at(point) is :ice(:computer, :pinhole)
+    } else {
+      @at(point) == earlier.at(point)
+    }
+  }
+}
+
+// A seam or the other fern's ice stays as it is, even if it's closed in. No two pinholes are
+// neighbors, so frosting them in turn is the same as frosting them all at once.
+pub fn Canvas.frost_pinholes(edit self, warmth: Breath, step: Step) {
+  claim @is_frosted(old self, warmth, step)
+
+  for n in 0..width * height {
+    point = Point { x: n % width, y: n / width }
+    if @at(point) is :bare
+        and @enclosing_side(point) is some(side)
+        and not warmth.warms(point, step) {
+      @squares[index(point)] = :ice(side, :pinhole)
+    }
+  }
+}
+
+// The side that holds all of the squares above, below, left and right that are on the wall.
+fn Canvas.enclosing_side(self, point: Point) -> Side? {
+  claim every side: Side { (result == side) == @is_closed_in(side, point) }
+
+  Side.all.first_where(side => [Heading.north, :south, :west, :east].all(heading => {
+    neighbor = point.next(heading) else return true
+    @at(neighbor) is :ice(owner, _) and owner == side
+  }))
 }
 
 // A square freezes the same way, whichever of a fern's tips comes first.

@@ -24,11 +24,13 @@ table stroke(side: Side, shape: Shape) -> Str {
   :player   | :line(:north_east) or :line(:south_west) => "/ "
   :player   | :line(:north_west) or :line(:south_east) => `\ `
   :player   | :knot                                    => "┼ "
+  :player   | :pinhole                                 => "* "
   :computer | :line(:north) or :line(:south)           => "║ "
   :computer | :line(:east) or :line(:west)             => "══"
   :computer | :line(:north_east) or :line(:south_west) => "//"
   :computer | :line(:north_west) or :line(:south_east) => `\\`
   :computer | :knot                                    => "╬ "
+  :computer | :pinhole                                 => "**"
 }
 
 table arrow(heading: Heading) -> Str {

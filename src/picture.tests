@@ -54,6 +54,10 @@ fn expected_mark(tent: Wall, point: Point) -> Text {
     return "{Char(initials[Int(tip.kind)])}{arrows[Int(tip.heading)]}"
   }
 
+  if shape is :pinhole {
+    return if side is :player { "* " } else { "**" }
+  }
+
   :line(heading) = shape else return if side is :player { "┼ " } else { "╬ " }
   if side is :player { our_strokes[Int(heading) % 4] } else { their_strokes[Int(heading) % 4] }
 }
