@@ -4,7 +4,7 @@ import ./canvas { Side, Square, is_fair }
 import ./choice { Action }
 import ./fern { Fern, Surroundings, Tip }
 import ./grid { Angle, Heading, Point }
-import ./rules { Kind, Rule, Step }
+import ./rules { Kind, Rule, Step, steps_per_night }
 import ./wall { Wall }
 
 // `after` is what `before` becomes when both moves take effect, and the ferns then grow.
@@ -17,6 +17,17 @@ pub spec fn is_round(before: Wall, after: Wall, ours: Action?, theirs: Action?) 
 
 // `after` is what `before` becomes in one step.
 pub spec fn is_step(before: Wall, after: Wall) -> Bool {
+  if before.step + 1 < steps_per_night { return has_grown(before, after) }
+  any grown: Wall {
+    has_grown(before, grown)
+      and after.canvas.is_frosted(grown.canvas, before.breath, before.step)
+      and (after.step, after.breath) == (grown.step, grown.breath)
+      and every side: Side { after.fern(side) == grown.fern(side) }
+  }
+}
+
+// `after` is `before` once its tips have grown, and before any pinhole frosts over.
+pub spec fn has_grown(before: Wall, after: Wall) -> Bool {
   after.step == before.step + 1
     and after.breath == before.breath
     and after.canvas.keeps_ice_of(before.canvas)

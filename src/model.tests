@@ -164,4 +164,21 @@ pub fn Model.grow(edit self) {
 
   @step += 1
   @breathe()
+  if @step == 16 { @frost_over() }
+}
+
+// No fern can close a warm square in, since each has a neighbor that's warm all night.
+fn Model.frost_over(edit self) {
+  var pinholes = Map<(Int, Int), Side>()
+  for n in 0..29 * 17 {
+    (x, y) = (n % 29, n / 29)
+    if @ice.has((x, y)) { continue }
+    around = [(x, y - 1), (x, y + 1), (x - 1, y), (x + 1, y)]
+    neighbors = around.filter(at => 0 <= at.0 < 29 and 0 <= at.1 < 17)
+    for side in Side.all {
+      if neighbors.all(at => @ice.get(at) == side.name) { pinholes[(x, y)] = side }
+    }
+  }
+
+  for at, side in pinholes { @ice[at] = side.name }
 }

@@ -21,9 +21,9 @@ test "sunrise draws each side's ice square for square" (night: [(Edit, Edit); st
   }
 
   drawn = draw(tent, :plain).join("\n")
-  expect ["│ ", "──", "/ ", `\ `, "┼ "].sum(one => count_marks(drawn, one))
+  expect ["│ ", "──", "/ ", `\ `, "┼ ", "* "].sum(one => count_marks(drawn, one))
     == tent.canvas.coverage(:player)
-  expect ["║ ", "══", "//", `\\`, "╬ "].sum(one => count_marks(drawn, one))
+  expect ["║ ", "══", "//", `\\`, "╬ ", "**"].sum(one => count_marks(drawn, one))
     == tent.canvas.coverage(:computer)
   expect not drawn.contains("~")
 }
@@ -111,4 +111,12 @@ test "labels letter each row, and number every second column over its squares" (
     letter = Char(u8('a' + y))
     expect labeled[y + 1] == "{letter} {plain[y + 1]} {letter}"
   }
+}
+
+test "each side's pinholes are in its color" {
+  var tent = dusk()
+  for side in Side.all { tent.apply(side, Edit { card: :fork(:plume), kind: :stem }) }
+  tent.grow_for(16)
+  drawn = draw(tent, :color).join("\n")
+  expect drawn.contains("\u{1b}[36m* \u{1b}[0m") and drawn.contains("\u{1b}[35m**\u{1b}[0m")
 }

@@ -193,6 +193,19 @@ fn mark_at(shown: Str, row: Str, column: Int) -> Text {
   "{chars[2 * column + 1]}{chars[2 * column + 2]}"
 }
 
+// The squares that show this mark, by row and then by column, in a picture with or without labels.
+fn squares_marked(shown: Str, mark: Str) -> List<Text> {
+  rows = shown.lines().filter_map(line => line.split(':').get(1)).map(row => row.char_list())
+  var found = List<Text>()
+  for y, row in rows.filter(one => one.size == 58) {
+    for x in 0..29 {
+      if "{row[2 * x]}{row[2 * x + 1]}" == mark { found.push("{Char(u8('a' + y))}{x + 1}") }
+    }
+  }
+
+  found
+}
+
 test "a bud that's refused, played or tried, gets the first reason and costs nothing" {
   var duel = stemless()
   for (rest, advice) in [
@@ -299,7 +312,9 @@ test "a player with no tips must bud, and the night runs on once the buds are go
   second = duel.answer("bud h4 n")
   expect second.contains("Your last tip has died, and the night goes on without you.")
   expect second.contains("Your fern:       20 squares")
-  expect second.contains("The computer's:  216 squares")
+  expect second.contains("The computer's:  221 squares")
+  expect squares_marked(second, "* ") == []
+  expect squares_marked(second, "**").join(" ") == "b9 d9 f17 g11 i11 i21 q12 q14"
 }
 
 test "a third bud is refused, even while the second one's stem lives" {
@@ -343,17 +358,92 @@ test "both sides can bud in one step" {
 }
 
 test "a computer with no tips buds, even in the last step" {
-  var duel = after(2, "2s 2s 4n 3f 4n 2f 4s 4s 4n 1f 2n 2n 3n", :sharp)
-  expect duel.answer("bud n12 n").contains("\nThe computer buds at m16 w.\n")
-  expect duel.answer("1f").contains("step 16 of 16.")
+  var duel = after(788, "4s 3s 2n 2n 2f 2f 2f 1s 1f 1n")
+  for line in ["bud m8 ne", "4n", "2n", "4n"] { _ = duel.answer(line) }
+  expect duel.answer("3f").contains("step 16 of 16.")
   expect not duel.night.wall.is_alive(:computer)
 
   // So near sunrise, most of the best buds are ties.
   expected = listed_by_hand(edit duel)
   expect duel.answer("bud") == expected.join("\n")
 
-  reply = duel.answer("bud b4 ne")
-  expect reply.contains("\nThe computer buds at a22 s.\n")
-  expect reply.contains("Your fern:       178 squares")
-  expect reply.contains("The computer's:  221 squares")
+  reply = duel.answer("bud c4 e")
+  expect reply.contains("\nThe computer buds at f22 w.\n")
+  expect reply.contains("Your fern:       99 squares")
+  expect reply.contains("The computer's:  211 squares")
+}
+
+// It's step 12, and both ferns are dense.
+fn dense() -> Session { after(199, "1s 1n 1s 1s 1s 1n 1n 1s 1n 1f 4f") }
+
+fn dense_at_last_step() -> Session {
+  var duel = dense()
+  for line in ["bud n7 e", "1n", "1n", "1f"] { _ = duel.answer(line) }
+  duel
+}
+
+test "a try draws and counts the pinholes just when it reaches sunrise" {
+  var duel = dense()
+  early = duel.answer("try bud n7 e")
+  expect early.contains("then at 05:30:") and early.contains("Ice: you 146, the computer 168.")
+  expect not early.contains("*")
+  expect duel.answer("bud n7 e").contains("step 13 of 16. Ice: you 120, the computer 158.")
+
+  late = duel.answer("try 1n")
+  expect late.contains("then at 06:00:\n  +1---3---") and late.contains("\nq :")
+  expect late.contains("Ice: you 174, the computer 183.") and not late.contains("Pinholes")
+  expect (squares_marked(late, "* ").size, squares_marked(late, "**").size) == (17, 10)
+}
+
+test "in the last turn the pinholes are still bare, but the list of buds counts them" {
+  var duel = dense_at_last_step()
+  shown = duel.look()
+  expect shown.contains("step 16 of 16. Ice: you 161, the computer 174.")
+  expect mark_at(shown, "b", 3) == "  " and mark_at(shown, "q", 10) == "  "
+  expect duel.answer("bud") == """
+    bud b11 s: you 192, the computer 185
+    bud b12 sw: you 192, the computer 185
+    bud e10 ne: you 192, the computer 185
+    bud e11 n: you 192, the computer 185
+    bud o5 se: you 192, the computer 185
+    """
+}
+
+test "the pinholes frost over after the last step has grown, and can turn the verdict" {
+  var duel = dense_at_last_step()
+  reply = duel.answer("bud b11 s")
+  expect reply.ends_with("""
+    ---+
+    Your fern:       192 squares, 38.9% of the wall
+    The computer's:  185 squares, 37.5% of the wall
+    The first light falls on your fern. You win!
+    """)
+  expect squares_marked(reply, "* ").join(" ")
+    == "b3 b5 c6 c12 d5 d7 d10 e6 e8 g8 g10 g13 i13 l5 m6 m14 n3 n5 o8"
+  expect squares_marked(reply, "**").join(" ") == "a18 c17 d29 g27 h26 k19 l26 m27 n17 o19 p29"
+  expect squares_marked(reply, "│ ").has("q10")
+  for square in ["g5", "g6", "g18"] { expect squares_marked(reply, "  ").has(square) }
+}
+
+test "the computer's search counts the pinholes once it reaches sunrise" {
+  var duel = after(2, "2s 2s 4n 3f 4n 2f 4s 4s 4n 1f 2n 2n", :sharp)
+  expect duel.answer("3n").contains("\nThe computer plays curl right on fronds.\n")
+  expect duel.answer("2s").contains("step 15 of 16.")
+  expect duel.answer("1f").contains("\nThe computer buds at j23 n.\n")
+
+  reply = duel.answer("1s")
+  expect squares_marked(reply, "**").has("q29")
+  expect reply.contains("Your fern:       198 squares")
+  expect reply.contains("The computer's:  241 squares")
+}
+
+test "a seam and a square of the player's ice stay as they are when the computer closes them in" {
+  var duel = after(6, "1f 3s 1s 4n 3f 1f 4s 4n 1s 3n 1f 3s 3f", :sharp)
+  for line in ["bud p5 sw", "3f", "2n"] { _ = duel.answer(line) }
+  shown = duel.look()
+  expect shown.contains("SUNRISE")
+
+  theirs = ["║ ", "══", "//", `\\`, "╬ "].flat_map(mark => squares_marked(shown, mark))
+  for square in "k14 m14 l13 l15 n15 m16".words() { expect theirs.has(square) }
+  expect squares_marked(shown, "><").has("l14") and squares_marked(shown, `\ `).has("m15")
 }

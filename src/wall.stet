@@ -146,15 +146,11 @@ fn Wall.shoots(self, side: Side) -> List<Shoot> {
   @fern(side).shoots(Surroundings { canvas: @canvas, breath: @breath, step: @step })
 }
 
-// Grows both ferns by one step. Nothing freezes until every tip has chosen its squares.
+// Grows both ferns by one step. The pinholes frost over as part of the last one, so every look
+// ahead that reaches sunrise has them too.
 pub fn Wall.grow(edit self) {
   require not @is_sunrise()
   claim growth.is_step(old self, self)
-  claim @canvas.is_shared_out(
-    old @canvas,
-    fern.touches((old self).shoots(:player)),
-    fern.touches((old self).shoots(:computer)),
-  )
 
   // Where the breath is warm, no ice forms and no tip is left.
   claim every point: Point {
@@ -162,6 +158,21 @@ pub fn Wall.grow(edit self) {
   }
 
   claim every tip in @player.tips + @computer.tips { not @breath.warms(tip.at, old @step) }
+
+  step = @step
+  @grow_tips()
+  if @is_sunrise() { @canvas.frost_pinholes(@breath, step) }
+}
+
+// Nothing freezes until every tip has chosen its squares.
+fn Wall.grow_tips(edit self) {
+  require not @is_sunrise()
+  claim growth.has_grown(old self, self)
+  claim @canvas.is_shared_out(
+    old @canvas,
+    fern.touches((old self).shoots(:player)),
+    fern.touches((old self).shoots(:computer)),
+  )
 
   (ours, theirs) = (@shoots(:player), @shoots(:computer))
   @canvas.freeze(fern.touches(ours), fern.touches(theirs))
