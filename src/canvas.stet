@@ -90,6 +90,14 @@ pub fn Canvas.coverage(self, side: Side) -> Int {
   @squares.count(square => square is :ice(owner, _) and owner == side)
 }
 
+pub fn Canvas.pinhole_count(self, side: Side) -> Int {
+  claim result == range_list(0, width * height).count(n => {
+    @at(Point { x: n % width, y: n / width }) == :ice(side, :pinhole)
+  })
+
+  @squares.count(square => square == :ice(side, :pinhole))
+}
+
 // Returns the square that a tip would grow into, or none if the edge or ice is in its way.
 pub fn Canvas.opening(self, from: Point, heading: Heading) -> Point? {
   to = try from.next(heading)

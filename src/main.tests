@@ -46,12 +46,13 @@ test "a whole night ends with the true coverage and winner" (
     run = run_command("--seed {seed} --level drowsy", input: input)
     expect run.exit_code == 0 and run.stderr == ""
 
-    ending = run.stdout.lines().last_items(23).map(line => "{line}")
+    ending = run.stdout.lines().last_items(24).map(line => "{line}")
     expect ending[0] == "06:00. SUNRISE"
     expect ending[1..20] == picture.draw(night.wall, :plain)
-    expect ending[20].starts_with("Your fern:       {ours} square")
-    expect ending[21].starts_with("The computer's:  {theirs} square")
-    expect ending[22].ends_with(verdict)
+    expect ending[20].starts_with("Pinholes: you ")
+    expect ending[21].starts_with("Your fern:       {ours} square")
+    expect ending[22].starts_with("The computer's:  {theirs} square")
+    expect ending[23].ends_with(verdict)
   })
 }
 

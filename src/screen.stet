@@ -180,6 +180,8 @@ pub fn plays(round: Round) -> List<Text> {
 pub fn sunrise(tent: Wall, ink: Ink) -> Text {
   var lines: List<Text> = ["", "{wording.clock(tent.step)}. SUNRISE"]
   lines += picture.draw(tent, ink)
+  (ours, theirs) = (tent.canvas.pinhole_count(:player), tent.canvas.pinhole_count(:computer))
+  lines.push("Pinholes: you {ours}, the computer {theirs}.")
   lines.push("Your fern:       {coverage(tent.canvas.coverage(:player))}")
   lines.push("The computer's:  {coverage(tent.canvas.coverage(:computer))}")
   lines.push(verdict(tent.leader()))

@@ -32,9 +32,31 @@ test "sunrise names the winner, or a draw" {
   tent.grow_for(16)
 
   lines = sunrise(tent, :plain).lines().map(line => "{line}")
-  expect lines[21] == "Your fern:       {coverage(tent.canvas.coverage(:player))}"
-  expect lines[22] == "The computer's:  {coverage(tent.canvas.coverage(:computer))}"
-  expect lines[23].ends_with(ending)
+  expect lines[22] == "Your fern:       {coverage(tent.canvas.coverage(:player))}"
+  expect lines[23] == "The computer's:  {coverage(tent.canvas.coverage(:computer))}"
+  expect lines[24].ends_with(ending)
+}
+
+test "the counts and the verdict at sunrise agree with the picture" (
+  night: [(Edit, Edit); steps_per_night],
+) {
+  var tent = dusk()
+  for (ours, theirs) in night { tent.play_round(:card(ours), :card(theirs)) }
+
+  lines = sunrise(tent, :plain).lines().map(line => "{line}")
+  marks = lines[3..20].flat_map(line => {
+    chars = line.char_list()
+    List.filled_by(29, x => "{chars[2 * x + 1]}{chars[2 * x + 2]}")
+  })
+
+  (our_gain, their_gain) = (marks.count(mark => mark == "* "), marks.count(mark => mark == "**"))
+  ours = our_gain + marks.count(mark => mark is "│ " | "──" | "/ " | `\ ` | "┼ ")
+  theirs = their_gain + marks.count(mark => mark is "║ " | "══" | "//" | `\\` | "╬ ")
+  expect lines[21] == "Pinholes: you {our_gain}, the computer {their_gain}."
+  expect lines[22] == "Your fern:       {coverage(ours)}"
+  expect lines[23] == "The computer's:  {coverage(theirs)}"
+  expect lines[24].ends_with("You win!") == (ours > theirs)
+  expect lines[24].ends_with("The computer wins.") == (ours < theirs)
 }
 
 fn check_width(shown: Str) {

@@ -311,6 +311,7 @@ test "a player with no tips must bud, and the night runs on once the buds are go
 
   second = duel.answer("bud h4 n")
   expect second.contains("Your last tip has died, and the night goes on without you.")
+  expect second.contains("\nPinholes: you 0, the computer 8.\n")
   expect second.contains("Your fern:       20 squares")
   expect second.contains("The computer's:  221 squares")
   expect squares_marked(second, "* ") == []
@@ -414,6 +415,7 @@ test "the pinholes frost over after the last step has grown, and can turn the ve
   reply = duel.answer("bud b11 s")
   expect reply.ends_with("""
     ---+
+    Pinholes: you 19, the computer 11.
     Your fern:       192 squares, 38.9% of the wall
     The computer's:  185 squares, 37.5% of the wall
     The first light falls on your fern. You win!
@@ -433,6 +435,7 @@ test "the computer's search counts the pinholes once it reaches sunrise" {
 
   reply = duel.answer("1s")
   expect squares_marked(reply, "**").has("q29")
+  expect reply.contains("\nPinholes: you 20, the computer 16.\n")
   expect reply.contains("Your fern:       198 squares")
   expect reply.contains("The computer's:  241 squares")
 }
