@@ -51,6 +51,13 @@ stems' rule in that same step, so it may turn at once, or meet ice and die. With
 bud, and once you have neither tips nor buds the night runs on without you. The computer buds under
 the same rules, when it must or when a bud looks better than any of its plans.
 
+**Pinholes.** A pinhole is a bare square with one fern's ice above, below, left and right of it.
+Diagonals don't matter. On an edge it needs only its three neighbors, and in a corner its two. At
+sunrise, once the last step has grown, every pinhole frosts over and counts as that fern's ice. Yours
+are drawn `*` and the computer's `**`, and a line below the picture says how many each side gained. A
+gap of two squares or more stays bare, and closing in a `><` or the other fern's ice doesn't win it.
+`try`, the `bud` list and the computer count pinholes only when their look ahead reaches sunrise.
+
 ## What's proved
 **Growth.** src/growth.stet says what one step has to do, and every round is proved to do it.
 - Ice never changes once it has formed, and nor does a contested square.

@@ -51,6 +51,10 @@ pub fn help() -> Text {
     no tip on it, and it obeys your stems' rule at once. Name a row (a to q), a
     column (1 to 29) and a direction (n, ne, e, se, s, sw, w or nw).
 
+    A pinhole is a bare square with one fern's ice above, below, left and right, or
+    on each side that it has at an edge. At sunrise, after the last step has grown,
+    it frosts over and counts for that fern: * is yours, and ** the computer's.
+
     {legend}
 
       2 stems       play your second card on your stems (or just 2s)
