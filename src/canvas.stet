@@ -152,35 +152,42 @@ fn shape_at(point: Point, touches: [Touch]) -> Shape? {
 
 // The rule in the terms that the claims use. It mustn't call `enclosing_side`, which it judges.
 pub spec fn Canvas.is_closed_in(self, side: Side, at: Point) -> Bool {
-  (at.y == 0 or @is_ice_of(side, at.x, at.y - 1))
-    and (at.y == height - 1 or @is_ice_of(side, at.x, at.y + 1))
-    and (at.x == 0 or @is_ice_of(side, at.x - 1, at.y))
-    and (at.x == width - 1 or @is_ice_of(side, at.x + 1, at.y))
-}
-
-// Each bare, cold square that a fern had closed in is now its pinhole, and no other has changed.
-pub spec fn Canvas.is_frosted(self, earlier: Canvas, warmth: Breath, step: Step) -> Bool {
-  every point: Point {
-    can_freeze = earlier.at(point) is :bare and not warmth.warms(point, step)
-    if can_freeze and earlier.is_closed_in(:player, point) {
-      @at(point) is :ice(:player, :pinhole)
-    } else if can_freeze and earlier.is_closed_in(:computer, point) {
-      @at(point) is :ice(:computer, :pinhole)
-    } else {
-      @at(point) == earlier.at(point)
-    }
+  every neighbor: Point {
+    distance = (neighbor.x - at.x).abs() + (neighbor.y - at.y).abs()
+    if distance == 1 { @at(neighbor) is :ice(owner, _) and owner == side }
   }
 }
 
-// A seam or the other fern's ice stays as it is, even if it's closed in. No two pinholes are
-// neighbors, so frosting them in turn is the same as frosting them all at once.
+// A bare, cold square goes to the fern that has closed it in. Any other stays as it is.
+spec fn Canvas.once_frosted(self, point: Point, warmth: Breath, step: Step) -> Square {
+  if @at(point) is not :bare or warmth.warms(point, step) { return @at(point) }
+  if @is_closed_in(:player, point) { return :ice(:player, :pinhole) }
+  if @is_closed_in(:computer, point) { :ice(:computer, :pinhole) } else { :bare }
+}
+
+// Every square is judged against `earlier`, so the pinholes all frost over at once.
+pub spec fn Canvas.is_frosted(self, earlier: Canvas, warmth: Breath, step: Step) -> Bool {
+  every point: Point { @at(point) == earlier.once_frosted(point, warmth, step) }
+}
+
+pub spec fn Canvas.is_unfrosted(self) -> Bool {
+  every point: Point { @at(point) is not :ice(_, :pinhole) }
+}
+
+// A seam or the other fern's ice stays as it is, even if it's closed in.
 pub fn Canvas.frost_pinholes(edit self, warmth: Breath, step: Step) {
   claim @is_frosted(old self, warmth, step)
 
+  earlier = copy self
   for n in 0..width * height {
+    invariant every one: Point {
+      @at(one)
+        == if index(one) < n { earlier.once_frosted(one, warmth, step) } else { earlier.at(one) }
+    }
+
     point = Point { x: n % width, y: n / width }
-    if @at(point) is :bare
-        and @enclosing_side(point) is some(side)
+    if earlier.at(point) is :bare
+        and earlier.enclosing_side(point) is some(side)
         and not warmth.warms(point, step) {
       @squares[index(point)] = :ice(side, :pinhole)
     }
@@ -195,6 +202,37 @@ fn Canvas.enclosing_side(self, point: Point) -> Side? {
     neighbor = point.next(heading) else return true
     @at(neighbor) is :ice(owner, _) and owner == side
   }))
+}
+
+// The rule is the same for both ferns: if they traded all their ice, they'd trade their pinholes.
+pub proof fn frost_favors_neither(one: Canvas, other: Canvas, warmth: Breath, step: Step) {
+  require every point: Point { other.at(point) == traded(one.at(point)) }
+
+  claim every point: Point {
+    other.once_frosted(point, warmth, step) == traded(one.once_frosted(point, warmth, step))
+  }
+
+  prove every side: Side, at: Point {
+    other.is_closed_in(side, at) == one.is_closed_in(side.rival(), at)
+  }
+
+  prove every at: Point {
+    not (one.is_closed_in(:player, at) and one.is_closed_in(:computer, at))
+  } by {
+    only_one_closes_in(one, at)
+  }
+}
+
+// Every square has a neighbor, so the ferns can't both have closed it in.
+proof fn only_one_closes_in(ice: Canvas, at: Point) {
+  claim not (ice.is_closed_in(:player, at) and ice.is_closed_in(:computer, at))
+
+  beside = Point { x: if at.x == 0 { 1 } else { at.x - 1 }, y: at.y }
+  prove if ice.is_closed_in(:player, at) { ice.at(beside) is :ice(:player, _) }
+}
+
+spec fn traded(square: Square) -> Square {
+  if square is :ice(side, shape) { :ice(side.rival(), shape) } else { square }
 }
 
 // A square freezes the same way, whichever of a fern's tips comes first.

@@ -18,12 +18,14 @@ pub spec fn is_round(before: Wall, after: Wall, ours: Action?, theirs: Action?) 
 // `after` is what `before` becomes in one step.
 pub spec fn is_step(before: Wall, after: Wall) -> Bool {
   if before.step + 1 < steps_per_night { return has_grown(before, after) }
-  any grown: Wall {
-    has_grown(before, grown)
-      and after.canvas.is_frosted(grown.canvas, before.breath, before.step)
-      and (after.step, after.breath) == (grown.step, grown.breath)
-      and every side: Side { after.fern(side) == grown.fern(side) }
-  }
+  any grown: Wall { has_grown(before, grown) and has_frosted(grown, after) }
+}
+
+// The pinholes that were cold in the last step have frosted over, and nothing else has changed.
+pub spec fn has_frosted(grown: Wall, after: Wall) -> Bool {
+  after.canvas.is_frosted(grown.canvas, grown.breath, steps_per_night - 1)
+    and (after.step, after.breath) == (grown.step, grown.breath)
+    and every side: Side { after.fern(side) == grown.fern(side) }
 }
 
 // `after` is `before` once its tips have grown, and before any pinhole frosts over.
@@ -199,6 +201,47 @@ pub proof fn tip_order_is_ignored(before: Wall, after: Wall, shuffled: Wall, oth
   claim every side: Side {
     every tip in after.fern(side).tips { other.fern(side).tips.has(tip) }
   }
+
+  prove every one: Wall, two: Wall {
+    if has_grown(before, one) and has_grown(shuffled, two) { is_alike(one, two) }
+  } by {
+    shuffle_grows_alike(before, one, shuffled, two)
+  }
+
+  prove every one: Wall, two: Wall {
+    if is_alike(one, two) and has_frosted(one, after) and has_frosted(two, other) {
+      is_alike(after, other)
+    }
+  } by {
+    alike_frosts_alike(one, after, two, other)
+  }
+}
+
+spec fn is_alike(one: Wall, other: Wall) -> Bool {
+  one.breath == other.breath
+    and (every point: Point { has_same_owner(one.canvas.at(point), other.canvas.at(point)) })
+    and every side: Side {
+      every tip in one.fern(side).tips { other.fern(side).tips.has(tip) }
+    }
+}
+
+proof fn alike_frosts_alike(one: Wall, after: Wall, two: Wall, other: Wall) {
+  require is_alike(one, two), has_frosted(one, after), has_frosted(two, other)
+
+  claim is_alike(after, other)
+
+  prove every side: Side, at: Point {
+    one.canvas.is_closed_in(side, at) == two.canvas.is_closed_in(side, at)
+  }
+}
+
+proof fn shuffle_grows_alike(before: Wall, after: Wall, shuffled: Wall, other: Wall) {
+  require has_grown(before, after), has_grown(shuffled, other)
+  require identical(surroundings(before), surroundings(shuffled))
+  require is_shuffle(before.fern(:player), shuffled.fern(:player))
+  require is_shuffle(before.fern(:computer), shuffled.fern(:computer))
+
+  claim is_alike(after, other)
 
   shuffle_plans_alike(before.fern(:player), shuffled.fern(:player), surroundings(before))
   shuffle_plans_alike(before.fern(:computer), shuffled.fern(:computer), surroundings(before))

@@ -17,6 +17,9 @@ pub type Wall {
 }
   claim every method { @canvas.keeps_ice_of(old @canvas) }
 
+  // No pinhole frosts over before the last step has grown.
+  claim @step == steps_per_night or @canvas.is_unfrosted()
+
   // A bud that's spent never comes back.
   claim every method {
     @player.buds <= old @player.buds and @computer.buds <= old @computer.buds
@@ -167,7 +170,7 @@ pub fn Wall.grow(edit self) {
 // Nothing freezes until every tip has chosen its squares.
 fn Wall.grow_tips(edit self) {
   require not @is_sunrise()
-  claim growth.has_grown(old self, self)
+  claim growth.has_grown(old self, self) and @canvas.is_unfrosted()
   claim @canvas.is_shared_out(
     old @canvas,
     fern.touches((old self).shoots(:player)),
