@@ -212,10 +212,6 @@ pub proof fn frost_favors_neither(one: Canvas, other: Canvas, warmth: Breath, st
     other.once_frosted(point, warmth, step) == traded(one.once_frosted(point, warmth, step))
   }
 
-  prove every side: Side, at: Point {
-    other.is_closed_in(side, at) == one.is_closed_in(side.rival(), at)
-  }
-
   prove every at: Point {
     not (one.is_closed_in(:player, at) and one.is_closed_in(:computer, at))
   } by {

@@ -229,10 +229,6 @@ proof fn alike_frosts_alike(one: Wall, after: Wall, two: Wall, other: Wall) {
   require is_alike(one, two), has_frosted(one, after), has_frosted(two, other)
 
   claim is_alike(after, other)
-
-  prove every side: Side, at: Point {
-    one.canvas.is_closed_in(side, at) == two.canvas.is_closed_in(side, at)
-  }
 }
 
 proof fn shuffle_grows_alike(before: Wall, after: Wall, shuffled: Wall, other: Wall) {
