@@ -15,6 +15,9 @@ pub type Game { pub readonly wall: Wall, level: Level, player_deck: Deck, comput
   claim every method { @wall.canvas.keeps_ice_of(old @wall.canvas) }
   claim every method { @level == old @level }
 
+  // No night has a frosted pinhole before sunrise.
+  claim @wall.step == steps_per_night or @wall.canvas.is_unfrosted()
+
   // Neither deck runs out before sunrise.
   claim min(@player_deck.draws_left(), @computer_deck.draws_left()) >= steps_per_night - @wall.step
 

@@ -18,7 +18,9 @@ pub type Wall {
   claim every method { @canvas.keeps_ice_of(old @canvas) }
 
   // No pinhole frosts over before the last step has grown.
-  claim @step == steps_per_night or @canvas.is_unfrosted()
+  claim every method {
+    if (old @canvas).is_unfrosted() and @step < steps_per_night { @canvas.is_unfrosted() }
+  }
 
   // A bud that's spent never comes back.
   claim every method {
@@ -38,6 +40,7 @@ pub type Wall {
 // The player's fern starts on the left edge, and the computer's opposite it.
 pub fn Wall.new(root_row: Row, warmth: Breath) -> Wall {
   claim every side: Side { result.fern(side).buds == 2 }
+  claim result.canvas.is_unfrosted()
   claim result.canvas.is_ice_of(:player, 0, root_row)
   claim result.canvas.is_ice_of(:computer, grid.width - 1, grid.height - 1 - root_row)
 
@@ -170,7 +173,8 @@ pub fn Wall.grow(edit self) {
 // Nothing freezes until every tip has chosen its squares.
 fn Wall.grow_tips(edit self) {
   require not @is_sunrise()
-  claim growth.has_grown(old self, self) and @canvas.is_unfrosted()
+  claim growth.has_grown(old self, self)
+  claim if (old @canvas).is_unfrosted() { @canvas.is_unfrosted() }
   claim @canvas.is_shared_out(
     old @canvas,
     fern.touches((old self).shoots(:player)),
