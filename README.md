@@ -61,8 +61,8 @@ gap of two squares or more stays bare, and closing in a `><` or the other fern's
 ## What's proved
 **Growth.** src/growth.stet says what one step has to do, and every round is proved to do it.
 - Ice never changes once it has formed, and nor does a contested square.
-- A bare square freezes if an unblocked tip or fork reaches it, and only then. It goes to that tip's
-  fern, or to neither if both ferns reach it.
+- A bare square freezes if an unblocked tip or fork reaches it, and otherwise only as a pinhole at
+  sunrise. One that's reached goes to that tip's fern, or to neither if both ferns reach it.
 - A tip that meets ice, the edge, warm breath or another tip is gone. Every other lives on until it's
   spent, and stands on its own fern's ice.
 - Where the breath is warm in a step, no ice forms. No tip is ever alive in it, even just
@@ -90,7 +90,12 @@ gap of two squares or more stays bare, and closing in a `><` or the other fern's
 - It moves in each round that it begins with a tip or a bud. Its search is given that round's wall, its
   own hand and the level that the game was made with, and it plays the move that the search finds.
 
-**Sunrise.** A side's count is the number of squares with its ice, and the higher count wins.
+**Sunrise.**
+- No pinhole frosts over before the last step has grown. Then each bare, cold square that a fern has
+  closed in becomes its ice, and no other square changes.
+- The rule is the same for both ferns: if they traded all their ice, they'd trade their pinholes.
+- A side's count is the number of squares with its ice, pinholes included, and the higher count wins.
+  Its count of pinholes is the number of those that are marked as frosted over.
 
 ## Where the proofs stop
 - The claims on growth use the game's own directions and warm patches, and its own reading of a rule:
@@ -103,7 +108,7 @@ gap of two squares or more stays bare, and closing in a `><` or the other fern's
 - Reading options and commands, shuffling, and all that's printed are only tested. The tests check
   each square and label of the picture, the moves that are announced, which refusal is given, the wall
   that `try` shows, the list of best buds, the size of each screen, every possible percentage and each
-  verdict.
+  verdict. So it's only tested that the counts and the verdict at sunrise agree with the picture.
 - That a reply comes within a second is only tested, on the slowest night that we found at `sharp`.
 - Nothing can grow after sunrise, and the game's own code can only panic at its four calls of `panic`.
   The proofs don't cover those or the libraries, or say that the search ends.
