@@ -451,3 +451,14 @@ test "a seam and a square of the player's ice stay as they are when the computer
   for square in "k14 m14 l13 l15 n15 m16".words() { expect theirs.has(square) }
   expect squares_marked(shown, "><").has("l14") and squares_marked(shown, `\ `).has("m15")
 }
+
+test "far from sunrise the list of buds counts no pinholes, and has the greatest lead first" {
+  var duel = after(7, "1s 2n 1n 1f 3f")
+  expect duel.answer("bud") == """
+    bud j6 e: you 98, the computer 133
+    bud n7 e: you 94, the computer 133
+    bud f7 e: you 91, the computer 132
+    bud g4 nw: you 92, the computer 133
+    bud f4 nw: you 91, the computer 133
+    """
+}
