@@ -59,56 +59,59 @@ gap of two squares or more stays bare, and closing in a `><` or the other fern's
 `try`, the `bud` list and the computer count pinholes only when their look ahead reaches sunrise.
 
 ## What's proved
-**Growth.** src/growth.stet says what one step has to do, and every round is proved to do it.
+**Growth.** src/growth.stet says what one step has to do, and every step is proved to do it.
 - Ice never changes once it has formed, and nor does a contested square.
 - A bare square freezes if an unblocked tip or fork reaches it, and otherwise only as a pinhole at
   sunrise. One that's reached goes to that tip's fern, or to neither if both ferns reach it.
-- A tip that meets ice, the edge, warm breath or another tip is gone. Every other lives on until it's
-  spent, and stands on its own fern's ice.
+- A tip that meets ice, the edge, warm breath or another tip is gone. Every other lives out its
+  lifetime, and stands on its own fern's ice.
 - Where the breath is warm in a step, no ice forms. No tip is ever alive in it, even just
   after it swells.
 - All tips grow against the wall as it was when the step began. Their order changes no square's owner
   and no tip's fate.
 
 **Cards.**
-- Both of a round's cards are in force when the ferns grow in that round, for every tip of the kind
+- Both sides' cards are in force when the ferns grow in that same step, for every tip of the kind
   that each was played on. No other rule changes, and a card places no ice.
 - Each side's card comes from its own hand, and is spent. Neither deck runs out before sunrise.
 - A line that's read as a legal move plays that move, and takes the night forward. No other line
-  changes the wall, a deck or the buds. A side with no tips plays no card. You only miss a round once
+  changes the wall, a deck or the buds. A side with no tips plays no card. You only miss a step once
   you have neither tips nor buds.
 
 **Buds.**
 - Each side starts with two, spends one each time that it buds, and never gets one back.
 - A side can bud if it has a bud and no stem, on its own cold ice with no tip on it, and only then.
 - Waking a bud adds one stem, on the square and with the heading that were chosen, before the ferns
-  grow in that round. It places no ice, and changes no square, rule, hand or pile.
+  grow in that step. It places no ice, and changes no square, rule, hand or pile.
 - A side that has a bud and no tips always has a square for it.
 
 **The computer.**
 - Its choice doesn't depend on your hand, on your move in that step, or on the order of either pile.
-- It moves in each round that it begins with a tip or a bud. Its search is given that round's wall, its
-  own hand and the level that the game was made with, and it plays the move that the search finds.
+- It moves in each step that it begins with a tip or a bud. It searches from the wall as it stands,
+  with its own hand and at the night's level, and plays the move that it finds.
 
 **Sunrise.**
 - No pinhole frosts over before the last step has grown. Then each bare, cold square that a fern has
   closed in becomes its ice, and no other square changes.
 - The rule is the same for both ferns: if they traded all their ice, they'd trade their pinholes.
 - A side's count is the number of squares with its ice, pinholes included, and the higher count wins.
-  Its count of pinholes is the number of those that are marked as frosted over.
+  Its count of pinholes is how many of those squares frosted over.
+- Nothing grows after sunrise.
 
 ## Where the proofs stop
-- The claims on growth use the game's own directions and warm patches, and its own reading of a rule:
-  the pace, angles, rhythms and lifetimes, and what kind of tip a fork makes. They don't rule out a
-  tip being listed twice, or say how the night starts. Tests cover these by comparing whole nights
-  with a separate, plain model, and by replaying them with the sides swapped.
-- The search is proved never to try a card that it has marked as used. That it finds the best plan or
-  bud for its level is only tested, against a separate, plain search. So is that each level usually
-  beats the one below.
+- The proofs take some things as the game gives them: which squares are warm, where each direction
+  leads, and each rule's details (how far a tip turns, when and into what it forks, how long it pauses
+  and how long it lives). Those are only tested, for buds and pinholes as well as for growth. So are
+  the tips and rules that a night starts with, and that no tip is counted twice. The tests compare
+  whole nights with a separate, plain model, and replay them with the sides swapped.
+- That the computer looks as far ahead as its level says, uses no card twice in a plan, and finds the
+  best plan or bud is only tested, against a separate, plain search. Other tests check that each level
+  usually beats the one below.
 - Reading options and commands, shuffling, and all that's printed are only tested. The tests check
   each square and label of the picture, the moves that are announced, which refusal is given, the wall
   that `try` shows, the list of best buds, the size of each screen, every possible percentage and each
   verdict. So it's only tested that the counts and the verdict at sunrise agree with the picture.
 - That a reply comes within a second is only tested, on the slowest night that we found at `sharp`.
-- Nothing can grow after sunrise, and the game's own code can only panic at its four calls of `panic`.
-  The proofs don't cover those or the libraries, or say that the search ends.
+- The game's own code is proved never to stop on a bad index or an overflow. It could still stop at one
+  of four checks for things that should never happen (its calls of `panic`), or by running out of
+  memory or stack. The proofs don't cover the libraries, or say that the search ends.
