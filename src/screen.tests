@@ -1,5 +1,6 @@
 import ./breath { Breath }
-import ./grid { Point }
+import ./fern { Tip }
+import ./grid { Point, Row }
 import ./rules { Edit, Fork, Growth, Rule, Turn }
 
 test coverage {
@@ -114,4 +115,70 @@ test "the list of buds is short if few squares are allowed" {
 
   // With one step left and a turn due, the first direction that leads onto the wall is se.
   expect best_buds(tent) == "bud a1 se: you 2, the computer 1"
+}
+
+// All that can stop a tip. One sentence of help has to hold both of a row's phrases.
+table Hazard | subject: Str    | cause: Str {
+  edge       | "A tip dies"    | "the edge"
+  ice        | "A tip dies"    | "any ice"
+  seam       | "A tip dies"    | "a seam"
+  warmth     | "A tip dies"    | "warm breath"
+  meeting    | "A tip dies"    | "another tip or fork"
+  corner     | "No tip"        | "between two frozen squares that touch at a corner"
+  swelling   | "kills any tip" | "that it swells over"
+  old_frond  | "Fronds"        | "last for 7 steps"
+  old_needle | "Needles"       | "last for 3 steps"
+}
+
+test "help names everything that can stop a tip" {
+  prose = help().replace("\n", " ")
+  unnamed = Hazard.all.filter(hazard => {
+    not prose.split('.').any(one => one.contains(hazard.subject) and one.contains(hazard.cause))
+  })
+
+  expect unnamed == []
+}
+
+type Fate = lives(Tip) | dies(Hazard)
+
+// What a player who knows just those hazards would expect of a tip, in the step between two walls.
+fn fate(tip: Tip, rule: Rule, before: Wall, after: Wall) -> Fate {
+  heading = tip.heading.turned(rule.bend(before.step))
+  var at = tip.at
+  for _ in 0..rule.pace(before.step) {
+    to = at.next(heading) else return :dies(:edge)
+    if before.canvas.at(to) is :ice(_, _) { return :dies(:ice) }
+    if before.canvas.at(to) is :seam { return :dies(:seam) }
+    if before.breath.warms(to, before.step) { return :dies(:warmth) }
+    corners = [Point { x: at.x, y: to.y }, Point { x: to.x, y: at.y }]
+    if corners.all(one => before.canvas.at(one) is not :bare) { return :dies(:corner) }
+    if after.canvas.at(to) is :seam | :ice(_, :knot) { return :dies(:meeting) }
+    at = to
+  }
+
+  if after.breath.warms(at, after.step) { return :dies(:swelling) }
+  if at == tip.at { return :lives(Tip { ..tip, heading }) }
+  age = tip.age + 1
+  stretch = if rule.growth is :stretch { 2 } else { 1 }
+  if tip.kind is :frond and age >= 7 * stretch { return :dies(:old_frond) }
+  if tip.kind is :needle and age >= 3 * stretch { return :dies(:old_needle) }
+  :lives(Tip { ..tip, at, heading, age })
+}
+
+test "a tip that meets none of help's hazards lives" (
+  row: Row,
+  warmth: Breath,
+  night: [(Edit, Edit); steps_per_night],
+) {
+  var tent = Wall(row, warmth)
+  for (ours, theirs) in night {
+    before = copy tent
+    tent.play_round(:card(ours), :card(theirs))
+    for side in Side.all {
+      for tip in before.fern(side).tips {
+        rule = tent.fern(side).rules.rule(tip.kind)
+        if fate(tip, rule, before, tent) is :lives(grown) { expect tent.fern(side).tips.has(grown) }
+      }
+    }
+  }
 }
