@@ -20,6 +20,7 @@
 11. No pinhole frosts over before the last step has grown.
 12. The rule for pinholes is the same for both ferns.
 13. The counts and the verdict at sunrise agree with the picture.
+14. `help` names everything that can stop a tip.
 
 ## Other rules
 - The wall is 29 squares by 17, and its roots and breath look the same upside down.
@@ -35,8 +36,6 @@
 - A frond grows for 7 steps and a needle for 3, or twice that while stretched.
 - A tip that's overdue when its stretch is replaced obeys the new card, and grows once more.
 - A paused tip doesn't age, but it still turns and forks.
-- A tip dies at the edge and at its own fern's ice too, and can't slip between two frozen squares that
-  touch at a corner.
 - Tips of one fern that reach the same square all die, and the square is that fern's.
 - A contested square freezes into a seam, which nobody ever owns.
 - A dash touches both of its squares at once. If another tip touches either, it dies, but the other
@@ -50,7 +49,7 @@
 - Before sunrise, each picture letters its rows and numbers every second column. Each turn shows both
   sides' buds, and its prompt offers only the kinds of move that the player may make.
 - A `try` that reaches sunrise keeps its letters and numbers. Only the night's last picture has none.
-- The opening and each turn fit 80 by 37, with the line that the player types on.
+- The opening, each turn and `help` fit 80 by 37, with the line that the player types on.
 - If the player's rule is too long for its column in the table, the computer's goes on the next line.
 - Equal coverage is a draw.
 - A mistyped line costs no step. Quitting, or the end of the input, exits with 0 and no result.

@@ -3,8 +3,8 @@
 A growth duel for the terminal. Two ferns of frost spread across a tent overnight, yours from the
 left and the computer's from the right. You never place ice. In each of the night's 16 steps you
 play a card that changes how all your **stems**, **fronds** or **needles** grow, turn or fork. The
-computer does the same, and both ferns grow. Tips die where they meet ice or warm breath (`~~`), and
-a square that both ferns reach at once (`><`) goes to neither. More ice at sunrise wins.
+computer does the same, and both ferns grow. A square that both reach at once is a seam (`><`), and
+goes to neither. More ice at sunrise wins.
 
 ```text
   +1---3---5---7---9---11--13--15--17--19--21--23--25--27--29+
@@ -42,7 +42,11 @@ k :      \                                           //║     : k
 edits: `drowsy` tries one card for 3 steps, `awake` (the default) two cards for 4, and `sharp` three
 for 7. It suits a UTF-8 terminal of 80 by 37, and uses color there unless `NO_COLOR` is set.
 
-Guard your stems: they're the only tips that last, and only a split or a bud makes more.
+**What stops a tip.** A tip dies where it meets any ice, a seam, another tip or fork, the edge or warm
+breath (`~~`), or when the breath swells over it. No tip or fork can grow diagonally between two frozen
+squares that touch at a corner, whoever's they are, even if they're seams. A tip that tries dies,
+though the square ahead is bare. Fronds and needles also die of age. So guard your stems: they're the
+only tips that last, and only a split or a bud makes more.
 
 **Buds.** Each side has two a night. When you have no stem, you may spend one to wake a stem on any
 square of your own ice that's cold and has no tip on it. Rows are a to q from the top, columns are 1
@@ -63,8 +67,9 @@ gap of two squares or more stays bare, and closing in a `><` or the other fern's
 - Ice never changes once it has formed, and nor does a contested square.
 - A bare square freezes if an unblocked tip or fork reaches it, and otherwise only as a pinhole at
   sunrise. One that's reached goes to that tip's fern, or to neither if both ferns reach it.
-- A tip that meets ice, the edge, warm breath or another tip is gone. Every other lives out its
-  lifetime, and stands on its own fern's ice.
+- No tip or fork grows diagonally between two frozen squares that touch at a corner, whoever's they are.
+- A tip is gone if it tries to, if it meets ice, a seam, the edge, warm breath or another tip or fork,
+  or if the breath swells over it. Every other lives out its lifetime, and stands on its own fern's ice.
 - Where the breath is warm in a step, no ice forms. No tip is ever alive in it, even just
   after it swells.
 - All tips grow against the wall as it was when the step began. Their order changes no square's owner

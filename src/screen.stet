@@ -32,19 +32,20 @@ pub fn help() -> Text {
     In each step you play a card on one kind of your tips, the computer does the
     same, and both ferns grow. The side with more ice after {steps_per_night} steps wins.
 
-    Stems (S) fork into fronds, and grow until something stops them.
-    Fronds (F) fork into needles, and last for 7 steps.
-    Needles (N) fork into single squares of ice, and last for 3 steps.
-    Each kind has one way to grow, one to turn and one to fork. A card replaces
-    one of the three, for the tips that are living and for those still to come.
+    Stems (S) fork into fronds, and grow until something stops them. Fronds (F) fork
+    into needles, and last for 7 steps. Needles (N) fork into single squares of ice,
+    and last for 3 steps. Each kind has one way to grow, one to turn and one to
+    fork. A card replaces one of the three, for living tips and those still to come.
     Below the wall, "3 dash, plume in 1" means that 3 tips of that kind are living,
     that they dash, and that they'll fork in the step after this one.
 
-    A tip dies where it meets any ice, another tip, the edge or warm breath.
+    A tip dies where it meets any ice, a seam, another tip or fork, the edge or warm
+    breath. No tip or fork can grow diagonally between two frozen squares that touch
+    at a corner, whoever's they are, even if they're seams. A tip that tries dies.
     Breath swells and shrinks every 4 steps, and kills any tip that it swells over.
     It's drawn as the coming step will find it.
     A square that both ferns reach at once goes to neither. It's a seam for good.
-    A dash touches both squares at once, even beyond a seam.
+    A dash touches both squares at once, even beyond a seam that forms in that step.
 
     Each side has {buds_per_night} buds a night. When you have no stem, you may bud in place of
     a card, and with no tips you must. A bud wakes a stem on your own cold ice with
