@@ -51,6 +51,13 @@ fn tip_mark(side: Side, tip: Tip) -> Text {
 
 // At sunrise only the ice is left to show.
 fn mark(tent: Wall, point: Point, ink: Ink) -> Text {
+  // Before sunrise, the coming step's warmth shows on each square that's bare or the player's. No
+  // other square has a `~`.
+  claim result.has('~')
+    == (not tent.is_sunrise()
+      and tent.breath.warms(point, tent.step)
+      and tent.canvas.at(point) is :bare | :ice(:player, _))
+
   is_night = not tent.is_sunrise()
   match tent.canvas.at(point) {
     :bare if is_night and tent.breath.warms(point, tent.step) => ink.paint("~~", :yellow)

@@ -1,4 +1,5 @@
 import ./breath { Breath }
+import ./budding
 import ./rules { Edit, steps_per_night }
 
 const midnight: [u8] = embed "../test/midnight.txt"
@@ -38,20 +39,25 @@ fn count_marks(drawn: Str, wanted: Str) -> Int {
 // Each of these lists runs clockwise from north, and the strokes repeat after half a circle.
 const arrows: [Str] = ["↑", "↗", "→", "↘", "↓", "↙", "←", "↖"]
 const our_strokes: [Str] = ["│ ", "/ ", "──", `\ `]
+const our_warm_strokes: [Str] = ["│~", "/~", "─~", `\~`]
 const their_strokes: [Str] = ["║ ", "//", "══", `\\`]
 
 // What the legend tells a player to expect at this square.
 fn expected_mark(tent: Wall, point: Point) -> Text {
   square = tent.canvas.at(point)
   if square is :seam { return "><" }
-  :ice(side, shape) = square else {
-    return if tent.step < 16 and tent.breath.warms(point, tent.step) { "~~" } else { "  " }
-  }
+  is_warm = tent.step < 16 and tent.breath.warms(point, tent.step)
+  :ice(side, shape) = square else return if is_warm { "~~" } else { "  " }
 
   for tip in tent.fern(side).tips {
     if tip.at != point or tent.step == 16 { continue }
     initials = if side is :player { "SFN" } else { "sfn" }
     return "{Char(initials[Int(tip.kind)])}{arrows[Int(tip.heading)]}"
+  }
+
+  if is_warm and side is :player {
+    :line(way) = shape else return if shape is :knot { "┼~" } else { "*~" }
+    return our_warm_strokes[Int(way) % 4]
   }
 
   if shape is :pinhole {
@@ -80,6 +86,29 @@ test "each step of a night is drawn as the legend says" (night: [(Edit, Edit); s
     tent.apply(:computer, theirs)
     tent.grow()
     check_every_square(tent)
+  }
+}
+
+test "the picture alone tells a player who may bud what each square will answer" (
+  row: Row,
+  warmth: Breath,
+  night: [(Edit, Edit); steps_per_night - 1],
+) {
+  var tent = Wall(row, warmth)
+  for (ours, theirs) in night {
+    tent.play_round(:card(ours), :card(theirs))
+    if budding.refusal(tent, :player) is not none { continue }
+    lines = draw(tent, :plain).map(line => line.char_list())
+    for at in grid.points() {
+      chars = lines[at.y + 1]
+      expected: budding.Refusal? = match "{chars[2 * at.x + 1]}{chars[2 * at.x + 2]}" {
+        "│ " | "/ " | "──" | `\ ` | "┼ " => none
+        "│~" | "/~" | "─~" | `\~` | "┼~" => :warm
+        else => :no_footing
+      }
+
+      expect budding.refusal_at(tent, :player, at) == expected
+    }
   }
 }
 
