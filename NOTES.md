@@ -21,6 +21,7 @@
 12. The rule for pinholes is the same for both ferns.
 13. The counts and the verdict at sunrise agree with the picture.
 14. `help` names everything that can stop a tip.
+15. Before sunrise, a square of my ice is drawn with `~` if it's warm in the coming step, and only then.
 
 ## Other rules
 - The wall is 29 squares by 17, and its roots and breath look the same upside down.
@@ -49,6 +50,7 @@
 - Before sunrise, each picture letters its rows and numbers every second column. Each turn shows both
   sides' buds, and its prompt offers only the kinds of move that the player may make.
 - A `try` that reaches sunrise keeps its letters and numbers. Only the night's last picture has none.
+- In color, the player's warm ice has its stroke in the player's color, and its `~` in the breath's.
 - The opening, each turn and `help` fit 80 by 37, with the line that the player types on.
 - If the player's rule is too long for its column in the table, the computer's goes on the next line.
 - Equal coverage is a draw.

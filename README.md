@@ -55,6 +55,11 @@ stems' rule in that same step, so it may turn at once, or meet ice and die. With
 bud, and once you have neither tips nor buds the night runs on without you. The computer buds under
 the same rules, when it must or when a bud looks better than any of its plans.
 
+**Warm ice.** Breath is drawn as the coming step will find it. Where it covers your ice, the stroke is
+followed by a `~`, as in `│~`, `/~`, `─~`, `\~` and `┼~`, and you can't bud there until it shrinks away.
+A `try` marks what's warm at the time that it looks to. The computer's ice and seams are never marked,
+and no picture of sunrise has a `~`.
+
 **Pinholes.** A pinhole is a bare square with one fern's ice above, below, left and right of it.
 Diagonals don't matter. On an edge it needs only its three neighbors, and in a corner its two. At
 sunrise, once the last step has grown, every pinhole frosts over and counts as that fern's ice. Yours
@@ -103,6 +108,11 @@ gap of two squares or more stays bare, and closing in a `><` or the other fern's
   Its count of pinholes is how many of those squares frosted over.
 - Nothing grows after sunrise.
 
+**The picture.**
+- Before sunrise, a square of your ice or a bare one is drawn with a `~` if it's warm in the coming
+  step, and only then. No other square has one, and at sunrise none does. The rest of each square's
+  mark, its color and its place in the picture are only tested.
+
 ## Where the proofs stop
 - The proofs take some things as the game gives them: which squares are warm, where each direction
   leads, and each rule's details (how far a tip turns, when and into what it forks, how long it pauses
@@ -112,10 +122,11 @@ gap of two squares or more stays bare, and closing in a `><` or the other fern's
 - That the computer looks as far ahead as its level says, uses no card twice in a plan, and finds the
   best plan or bud is only tested, against a separate, plain search. Other tests check that each level
   usually beats the one below.
-- Reading options and commands, shuffling, and all that's printed are only tested. The tests check
-  each square and label of the picture, the moves that are announced, which refusal is given, the wall
-  that `try` shows, the list of best buds, the size of each screen, every possible percentage and each
-  verdict. So it's only tested that the counts and the verdict at sunrise agree with the picture.
+- Reading options and commands, shuffling, and all else that's printed are only tested. The tests
+  check that `help` names everything that can stop a tip. They also check each square and label of the
+  picture, the moves that are announced, which refusal is given, the wall that `try` shows, the list
+  of best buds, the size of each screen, every possible percentage and each verdict. So it's only
+  tested that the counts and the verdict at sunrise agree with the picture.
 - That a reply comes within a second is only tested, on the slowest night that we found at `sharp`.
 - The game's own code is proved never to stop on a bad index or an overflow. It could still stop at one
   of four checks for things that should never happen (its calls of `panic`), or by running out of

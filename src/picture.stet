@@ -59,10 +59,16 @@ fn mark(tent: Wall, point: Point, ink: Ink) -> Text {
       and tent.canvas.at(point) is :bare | :ice(:player, _))
 
   is_night = not tent.is_sunrise()
+  is_warm = is_night and tent.breath.warms(point, tent.step)
   match tent.canvas.at(point) {
-    :bare if is_night and tent.breath.warms(point, tent.step) => ink.paint("~~", :yellow)
+    :bare if is_warm => ink.paint("~~", :yellow)
     :bare => "  "
     :seam => "><"
+    // No tip lives in the warmth, so this hides none.
+    :ice(:player, shape) if is_warm => {
+      first = stroke(:player, shape).char_list()[0]
+      ink.paint("{first}", :cyan) + ink.paint("~", :yellow)
+    }
     :ice(side, shape) => {
       living = tent.fern(side).tips.first_where(tip => tip.at == point)
       drawn = if is_night and living is some(tip) {

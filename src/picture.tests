@@ -149,3 +149,9 @@ test "each side's pinholes are in its color" {
   drawn = draw(tent, :color).join("\n")
   expect drawn.contains("\u{1b}[36m* \u{1b}[0m") and drawn.contains("\u{1b}[35m**\u{1b}[0m")
 }
+
+test "warm ice has its stroke in the player's color, and its ~ in the breath's" {
+  tent = Wall(0, Breath { center: Point { x: 0, y: 0 } })
+  expect draw(tent, :color)[1].starts_with(":\u{1b}[36m─\u{1b}[0m\u{1b}[33m~\u{1b}[0m")
+  expect draw(tent, :color)[17].ends_with("\u{1b}[35m══\u{1b}[0m:")
+}

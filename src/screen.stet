@@ -43,7 +43,7 @@ pub fn help() -> Text {
     breath. No tip or fork can grow diagonally between two frozen squares that touch
     at a corner, whoever's they are, even if they're seams. A tip that tries dies.
     Breath swells and shrinks every 4 steps, and kills any tip that it swells over.
-    It's drawn as the coming step will find it.
+    It's drawn as the coming step will find it. Your warm ice has a ~, as in │~.
     A square that both ferns reach at once goes to neither. It's a seam for good.
     A dash touches both squares at once, even beyond a seam that forms in that step.
 

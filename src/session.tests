@@ -174,6 +174,7 @@ test "help prints the rules" {
   check_fit(rules)
   expect rules.contains("A square that both ferns reach at once goes to neither.")
   expect rules.contains("A dash touches both squares at once, even beyond a seam that forms in")
+  expect rules.contains("Your warm ice has a ~, as in │~.")
   expect rules.contains("Each side has 2 buds a night.") and rules.contains("\n  bud k9 ne ")
   expect rules.contains("A pinhole is a bare square") and rules.contains("** the computer's")
 }
