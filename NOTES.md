@@ -1,9 +1,7 @@
 # Notes
 
 ## Open questions
-- Should a seam, or a lone square of the other fern's ice, frost over when one fern closes it in? The
-  ticket calls "any square that a fern doesn't hold" a pinhole, but rules 1 and 2 below, which SPEC.md
-  gives too, forbid both. Here they stay as they are, and only a bare square frosts over.
+None.
 
 ## Rules that must always hold
 1. Ice once formed never changes owner.
@@ -51,7 +49,8 @@
   sides' buds, and its prompt offers only the kinds of move that the player may make.
 - A `try` that reaches sunrise keeps its letters and numbers. Only the night's last picture has none.
 - In color, the player's warm ice has its stroke in the player's color, and its `~` in the breath's.
-- The opening, each turn and `help` fit 80 by 37, with the line that the player types on.
+- The opening, each turn and `help` fit 80 by 37, with the line that the player types on. The last
+  reply may be longer, if the night runs on without the player.
 - If the player's rule is too long for its column in the table, the computer's goes on the next line.
 - Equal coverage is a draw.
 - A mistyped line costs no step. Quitting, or the end of the input, exits with 0 and no result.

@@ -550,3 +550,24 @@ test "an upright stroke is marked when it's warm" {
   expect shown.contains("step 15 of 16.")
   expect mark_at(shown, "m", 8) == "│~" and mark_at(shown, "n", 8) == "│~"
 }
+
+test "a seam that the player closes in stays a seam" {
+  var duel = breathed_on()
+  for line in ["1n", "2n", "3n", "bud b7 nw", "1f", "1f"] { _ = duel.answer(line) }
+  shown = duel.look()
+  expect squares_marked(shown, "><").has("c14")
+  expect ["│ ", "──", "/ ", `\ `, "┼ "].any(mark => squares_marked(shown, mark).has("n15"))
+  expect shown.contains("\nPinholes: you 16, the computer 26.\n")
+  expect shown.contains("Your fern:       195 squares")
+  expect shown.contains("The computer's:  201 squares") and shown.ends_with("The computer wins.")
+}
+
+test "the computer's ice stays its own when the player closes it in" {
+  var duel = close_night()
+  _ = duel.answer("1s")
+  shown = duel.answer("bud a4 s")
+  theirs = ["║ ", "══", "//", `\\`, "╬ "].flat_map(mark => squares_marked(shown, mark))
+  for square in "d13 n16 o17 p18".words() { expect theirs.has(square) }
+  expect shown.contains("Your fern:       168 squares")
+  expect shown.contains("The computer's:  175 squares") and shown.ends_with("The computer wins.")
+}
