@@ -116,7 +116,7 @@ gap of two squares or more stays bare, and closing in a `><` or the other fern's
 ## Where the proofs stop
 - The proofs take some things as the game gives them: which squares are warm, where each direction
   leads, and each rule's details (how far a tip turns, when and into what it forks, how long it pauses
-  and how long it lives). Those are only tested, for buds and pinholes as well as for growth. So are
+  and how long it lives). Those are only tested, for growth, buds, pinholes and the picture. So are
   the tips and rules that a night starts with, and that no tip is counted twice. The tests compare
   whole nights with a separate, plain model, and replay them with the sides swapped.
 - That the computer looks as far ahead as its level says, uses no card twice in a plan, and finds the
