@@ -1,5 +1,9 @@
 import ./breath { Breath }
 import ./budding
+import ./reading {
+  our_pinhole, our_strokes, our_warm_strokes, read_marks, squares_marked, their_pinhole,
+  their_strokes,
+}
 import ./rules { Edit, steps_per_night }
 
 const midnight: [u8] = embed "../test/midnight.txt"
@@ -22,25 +26,14 @@ test "sunrise draws each side's ice square for square" (night: [(Edit, Edit); st
   }
 
   drawn = draw(tent, :plain).join("\n")
-  expect ["│ ", "──", "/ ", `\ `, "┼ ", "* "].sum(one => count_marks(drawn, one))
-    == tent.canvas.coverage(:player)
-  expect ["║ ", "══", "//", `\\`, "╬ ", "**"].sum(one => count_marks(drawn, one))
+  expect squares_marked(drawn, our_strokes + [our_pinhole]).size == tent.canvas.coverage(:player)
+  expect squares_marked(drawn, their_strokes + [their_pinhole]).size
     == tent.canvas.coverage(:computer)
   expect not drawn.contains("~")
 }
 
-fn count_marks(drawn: Str, wanted: Str) -> Int {
-  drawn.lines().sum(line => {
-    chars = line.char_list()
-    List.filled_by(width, x => "{chars[2 * x + 1]}{chars[2 * x + 2]}").count(one => one == wanted)
-  })
-}
-
-// Each of these lists runs clockwise from north, and the strokes repeat after half a circle.
+// These run clockwise from north.
 const arrows: [Str] = ["↑", "↗", "→", "↘", "↓", "↙", "←", "↖"]
-const our_strokes: [Str] = ["│ ", "/ ", "──", `\ `]
-const our_warm_strokes: [Str] = ["│~", "/~", "─~", `\~`]
-const their_strokes: [Str] = ["║ ", "//", "══", `\\`]
 
 // What the legend tells a player to expect at this square.
 fn expected_mark(tent: Wall, point: Point) -> Text {
@@ -55,17 +48,13 @@ fn expected_mark(tent: Wall, point: Point) -> Text {
     return "{Char(initials[Int(tip.kind)])}{arrows[Int(tip.heading)]}"
   }
 
-  if is_warm and side is :player {
-    :line(way) = shape else return if shape is :knot { "┼~" } else { "*~" }
-    return our_warm_strokes[Int(way) % 4]
-  }
-
   if shape is :pinhole {
-    return if side is :player { "* " } else { "**" }
+    return if side is :computer { their_pinhole } else if is_warm { "*~" } else { our_pinhole }
   }
 
-  :line(heading) = shape else return if side is :player { "┼ " } else { "╬ " }
-  if side is :player { our_strokes[Int(heading) % 4] } else { their_strokes[Int(heading) % 4] }
+  place = if shape is :line(heading) { Int(heading) % 4 } else { 4 }
+  if side is :computer { return their_strokes[place] }
+  if is_warm { our_warm_strokes[place] } else { our_strokes[place] }
 }
 
 fn check_every_square(tent: Wall) {
@@ -98,13 +87,13 @@ test "the picture alone tells a player who may bud what each square will answer"
   for (ours, theirs) in night {
     tent.play_round(:card(ours), :card(theirs))
     if budding.refusal(tent, :player) is not none { continue }
-    lines = draw(tent, :plain).map(line => line.char_list())
-    for at in grid.points() {
-      chars = lines[at.y + 1]
-      expected: budding.Refusal? = match "{chars[2 * at.x + 1]}{chars[2 * at.x + 2]}" {
-        "│ " | "/ " | "──" | `\ ` | "┼ " => none
-        "│~" | "/~" | "─~" | `\~` | "┼~" => :warm
-        else => :no_footing
+    for at, drawn in read_marks(draw(tent, :plain).join("\n")) {
+      expected: budding.Refusal? = if our_strokes.has(drawn) {
+        none
+      } else if our_warm_strokes.has(drawn) {
+        :warm
+      } else {
+        :no_footing
       }
 
       expect budding.refusal_at(tent, :player, at) == expected

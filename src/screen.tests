@@ -1,6 +1,9 @@
 import ./breath { Breath }
 import ./fern { Tip }
 import ./grid { Point, Row }
+import ./reading {
+  check_width, our_pinhole, our_strokes, squares_marked, their_pinhole, their_strokes,
+}
 import ./rules { Edit, Fork, Growth, Rule, Turn }
 
 test coverage {
@@ -45,23 +48,16 @@ test "the counts and the verdict at sunrise agree with the picture" (
   for (ours, theirs) in night { tent.play_round(:card(ours), :card(theirs)) }
 
   lines = sunrise(tent, :plain).lines().map(line => "{line}")
-  marks = lines[3..20].flat_map(line => {
-    chars = line.char_list()
-    List.filled_by(29, x => "{chars[2 * x + 1]}{chars[2 * x + 2]}")
-  })
-
-  (our_gain, their_gain) = (marks.count(mark => mark == "* "), marks.count(mark => mark == "**"))
-  ours = our_gain + marks.count(mark => mark is "│ " | "──" | "/ " | `\ ` | "┼ ")
-  theirs = their_gain + marks.count(mark => mark is "║ " | "══" | "//" | `\\` | "╬ ")
+  drawn = lines[3..20].join("\n")
+  our_gain = squares_marked(drawn, [our_pinhole]).size
+  their_gain = squares_marked(drawn, [their_pinhole]).size
+  ours = our_gain + squares_marked(drawn, our_strokes).size
+  theirs = their_gain + squares_marked(drawn, their_strokes).size
   expect lines[21] == "Pinholes: you {our_gain}, the computer {their_gain}."
   expect lines[22] == "Your fern:       {coverage(ours)}"
   expect lines[23] == "The computer's:  {coverage(theirs)}"
   expect lines[24].ends_with("You win!") == (ours > theirs)
   expect lines[24].ends_with("The computer wins.") == (ours < theirs)
-}
-
-fn check_width(shown: Str) {
-  for line in shown.lines() { expect line.char_count() <= 80 }
 }
 
 test "every screen fits in 80 columns" (seed: Int, tent: Wall, hand: Hand, change: Edit) {

@@ -3,6 +3,10 @@ import ./canvas { Side }
 import ./choice { Action }
 import ./computer { Level }
 import ./deck { Move }
+import ./reading {
+  check_fit, mark_at, our_pinhole, our_strokes, our_warm_strokes, squares_marked, their_pinhole,
+  their_strokes,
+}
 import ./rules { Edit, Kind }
 import ./wall { Wall }
 import ./wording
@@ -107,12 +111,6 @@ fn offers(shown: Str, word: Str) -> Bool {
   shown.lines().last() is some(prompt) and prompt.contains(word)
 }
 
-// The terminal's last line is the one that the player types on.
-fn check_fit(shown: Str) {
-  expect shown.lines().size < 37
-  for line in shown.lines() { expect line.char_count() <= 80 }
-}
-
 test "the opening fits 80 by 37" (seed: Int) {
   check_fit("{screen.welcome(seed)}\n{after(seed, "").look()}")
 }
@@ -188,26 +186,6 @@ fn after(seed: Int, moves: Str, level: Level = :awake) -> Session {
 // It's step 6, and the player has fronds but no stem.
 fn stemless() -> Session { after(31, "4s 3s 3s 2f 2s") }
 
-// What a picture shows at a square, found by its labels.
-fn mark_at(shown: Str, row: Str, column: Int) -> Text {
-  line = shown.lines().first_where(one => one.starts_with("{row} :")) else panic("no such row")
-  chars = line.char_list()
-  "{chars[2 * column + 1]}{chars[2 * column + 2]}"
-}
-
-// The squares that show this mark, by row and then by column, in a picture with or without labels.
-fn squares_marked(shown: Str, mark: Str) -> List<Text> {
-  rows = shown.lines().filter_map(line => line.split(':').get(1)).map(row => row.char_list())
-  var found = List<Text>()
-  for y, row in rows.filter(one => one.size == 58) {
-    for x in 0..29 {
-      if "{row[2 * x]}{row[2 * x + 1]}" == mark { found.push("{Char(u8('a' + y))}{x + 1}") }
-    }
-  }
-
-  found
-}
-
 test "a bud that's refused, played or tried, gets the first reason and costs nothing" {
   var duel = stemless()
   for (rest, advice) in [
@@ -236,7 +214,7 @@ test "trying a bud looks four steps ahead and spends nothing" {
   reply = duel.answer("try bud f9 se")
   expect reply.contains("If you budded at f9 se, and no rule changed, then at 02:30:")
   expect reply.ends_with("Ice: you 62, the computer 61. You haven't played yet.")
-  expect mark_at(reply, "g", 10) == `\ `
+  expect mark_at(reply, "g10") == `\ `
   expect duel.look().contains("step 6 of 16. Ice: you 29, the computer 27.")
   expect duel.night == stemless().night
 }
@@ -250,9 +228,9 @@ test "a bud takes the place of a card, and obeys the stems' rule at once" {
   expect reply.starts_with("You bud at f9 se.\nThe computer plays straight on stems.\n")
   expect reply.contains("step 7 of 16. Ice: you 37, the computer 27.")
   expect reply.contains("Buds: you 1, the computer 2.")
-  expect mark_at(reply, "h", 11) == "S↘"
-  expect mark_at(reply, "f", 10) == "F→" and mark_at(reply, "g", 9) == "F↓"
-  expect mark_at(reply, "f", 9) == mark_at(before, "f", 9)
+  expect mark_at(reply, "h11") == "S↘"
+  expect mark_at(reply, "f10") == "F→" and mark_at(reply, "g9") == "F↓"
+  expect mark_at(reply, "f9") == mark_at(before, "f9")
   expect duel.night.player_hand().map(wording.card_name).join(" ") == "pause star feather split"
   expect duel.answer("bud") == "You still have a stem."
 }
@@ -316,8 +294,8 @@ test "a player with no tips must bud, and the night runs on once the buds are go
   expect second.contains("\nPinholes: you 0, the computer 8.\n")
   expect second.contains("Your fern:       20 squares")
   expect second.contains("The computer's:  221 squares")
-  expect squares_marked(second, "* ") == []
-  expect squares_marked(second, "**").join(" ") == "b9 d9 f17 g11 i11 i21 q12 q14"
+  expect squares_marked(second, [our_pinhole]) == []
+  expect squares_marked(second, [their_pinhole]).join(" ") == "b9 d9 f17 g11 i11 i21 q12 q14"
 }
 
 test "a third bud is refused, even while the second one's stem lives" {
@@ -339,7 +317,7 @@ test "the computer buds when that beats its best plan" {
   expect reply.starts_with("You play dash on stems.\nThe computer buds at e25 ne.\n")
   expect reply.contains("step 8 of 16. Ice: you 35, the computer 65.")
   expect reply.contains("Buds: you 2, the computer 1.")
-  expect mark_at(reply, "d", 26) == "s↗"
+  expect mark_at(reply, "d26") == "s↗"
 }
 
 test "the computer keeps its buds when a card does as well" {
@@ -395,14 +373,15 @@ test "a try draws and counts the pinholes just when it reaches sunrise" {
   late = duel.answer("try 1n")
   expect late.contains("then at 06:00:\n  +1---3---") and late.contains("\nq :")
   expect late.contains("Ice: you 174, the computer 183.") and not late.contains("Pinholes")
-  expect (squares_marked(late, "* ").size, squares_marked(late, "**").size) == (17, 10)
+  expect (squares_marked(late, [our_pinhole]).size, squares_marked(late, [their_pinhole]).size)
+    == (17, 10)
 }
 
 test "in the last turn the pinholes are still bare, but the list of buds counts them" {
   var duel = dense_at_last_step()
   shown = duel.look()
   expect shown.contains("step 16 of 16. Ice: you 161, the computer 174.")
-  expect mark_at(shown, "b", 3) == "  " and mark_at(shown, "q", 10) == "  "
+  expect mark_at(shown, "b3") == "  " and mark_at(shown, "q10") == "  "
   expect duel.answer("bud") == """
     bud b11 s: you 192, the computer 185
     bud b12 sw: you 192, the computer 185
@@ -422,11 +401,12 @@ test "the pinholes frost over after the last step has grown, and can turn the ve
     The computer's:  185 squares, 37.5% of the wall
     The first light falls on your fern. You win!
     """)
-  expect squares_marked(reply, "* ").join(" ")
+  expect squares_marked(reply, [our_pinhole]).join(" ")
     == "b3 b5 c6 c12 d5 d7 d10 e6 e8 g8 g10 g13 i13 l5 m6 m14 n3 n5 o8"
-  expect squares_marked(reply, "**").join(" ") == "a18 c17 d29 g27 h26 k19 l26 m27 n17 o19 p29"
-  expect squares_marked(reply, "│ ").has("q10")
-  for square in ["g5", "g6", "g18"] { expect squares_marked(reply, "  ").has(square) }
+  expect squares_marked(reply, [their_pinhole]).join(" ")
+    == "a18 c17 d29 g27 h26 k19 l26 m27 n17 o19 p29"
+  expect mark_at(reply, "q10") == "│ "
+  for square in ["g5", "g6", "g18"] { expect mark_at(reply, square) == "  " }
 }
 
 test "the computer's search counts the pinholes once it reaches sunrise" {
@@ -436,7 +416,7 @@ test "the computer's search counts the pinholes once it reaches sunrise" {
   expect duel.answer("1f").contains("\nThe computer buds at j23 n.\n")
 
   reply = duel.answer("1s")
-  expect squares_marked(reply, "**").has("q29")
+  expect mark_at(reply, "q29") == their_pinhole
   expect reply.contains("\nPinholes: you 20, the computer 16.\n")
   expect reply.contains("Your fern:       198 squares")
   expect reply.contains("The computer's:  241 squares")
@@ -448,9 +428,9 @@ test "a seam and a square of the player's ice stay as they are when the computer
   shown = duel.look()
   expect shown.contains("SUNRISE")
 
-  theirs = ["║ ", "══", "//", `\\`, "╬ "].flat_map(mark => squares_marked(shown, mark))
+  theirs = squares_marked(shown, their_strokes)
   for square in "k14 m14 l13 l15 n15 m16".words() { expect theirs.has(square) }
-  expect squares_marked(shown, "><").has("l14") and squares_marked(shown, `\ `).has("m15")
+  expect mark_at(shown, "l14") == "><" and mark_at(shown, "m15") == `\ `
 }
 
 test "far from sunrise the list of buds counts no pinholes, and has the greatest lead first" {
@@ -466,14 +446,14 @@ test "far from sunrise the list of buds counts no pinholes, and has the greatest
 
 test "a stem dies between two frozen corners, and help says why" {
   var duel = after(2518, "1s 2s")
-  expect mark_at(duel.look(), "g", 1) == "S↘"
+  expect mark_at(duel.look(), "g1") == "S↘"
 
   played = duel.answer("1n")
-  expect played.contains("\nstems   0 ") and mark_at(played, "h", 2) == "  "
+  expect played.contains("\nstems   0 ") and mark_at(played, "h2") == "  "
   expect played.contains("Ice: you 5, the computer 14.")
 
   budded = duel.answer("bud g1 se")
-  expect budded.contains("\nstems   0 ") and mark_at(budded, "h", 2) == "  "
+  expect budded.contains("\nstems   0 ") and mark_at(budded, "h2") == "  "
   expect budded.contains("step 5 of 16. Ice: you 10, the computer 28.")
   expect budded.contains("Buds: you 1,")
 
@@ -484,9 +464,9 @@ test "a stem dies between two frozen corners, and help says why" {
 
 // Each square that's drawn as a stroke and a `~`, with its mark.
 fn warm_ice(shown: Str) -> Text {
-  marks = ["│~", "/~", "─~", `\~`, "┼~", "║~", "═~", "╬~"]
+  marks = our_warm_strokes + ["║~", "═~", "╬~"]
   marks
-    .flat_map(mark => squares_marked(shown, mark).map(square => "{square} {mark}"))
+    .flat_map(mark => squares_marked(shown, [mark]).map(square => "{square} {mark}"))
     .sorted()
     .join(", ")
 }
@@ -514,7 +494,7 @@ test "the marks on warm ice come and go with the breath, in a turn and in a try"
 
   shrunk = duel.answer("2n")
   expect shrunk.contains("step 9 of 16. Ice: you 36, the computer 50.")
-  expect warm_ice(shrunk) == "" and mark_at(shrunk, "l", 8) == "──"
+  expect warm_ice(shrunk) == "" and mark_at(shrunk, "l8") == "──"
 }
 
 // It's step 11, and the breath has swelled over both ferns.
@@ -523,13 +503,13 @@ fn breathed_on() -> Session { after(0, "3s 3n 1s 1s 3f 3f 1f 2s 1f 1n") }
 test "the computer's warm ice has no mark" {
   shown = breathed_on().look()
   expect warm_ice(shown) == `l8 ─~, l9 \~, m10 \~, m7 ┼~, n7 ─~, o7 ┼~, p9 /~`
-  expect mark_at(shown, "d", 23) == "══" and mark_at(shown, "f", 21) == `\\`
+  expect mark_at(shown, "d23") == "══" and mark_at(shown, "f21") == `\\`
 }
 
 test "no picture of sunrise has a ~" {
   var duel = breathed_on()
   for line in ["1n", "2n", "3n"] { _ = duel.answer(line) }
-  expect duel.look().contains("step 14 of 16.") and mark_at(duel.look(), "m", 10) == `\~`
+  expect duel.look().contains("step 14 of 16.") and mark_at(duel.look(), "m10") == `\~`
 
   tried = duel.answer("try 1f")
   expect tried.contains("then at 06:00:") and not tried.contains("~")
@@ -548,15 +528,15 @@ fn close_night() -> Session {
 test "an upright stroke is marked when it's warm" {
   shown = close_night().look()
   expect shown.contains("step 15 of 16.")
-  expect mark_at(shown, "m", 8) == "│~" and mark_at(shown, "n", 8) == "│~"
+  expect mark_at(shown, "m8") == "│~" and mark_at(shown, "n8") == "│~"
 }
 
 test "a seam that the player closes in stays a seam" {
   var duel = breathed_on()
   for line in ["1n", "2n", "3n", "bud b7 nw", "1f", "1f"] { _ = duel.answer(line) }
   shown = duel.look()
-  expect squares_marked(shown, "><").has("c14")
-  expect ["│ ", "──", "/ ", `\ `, "┼ "].any(mark => squares_marked(shown, mark).has("n15"))
+  expect mark_at(shown, "c14") == "><"
+  expect squares_marked(shown, our_strokes).has("n15")
   expect shown.contains("\nPinholes: you 16, the computer 26.\n")
   expect shown.contains("Your fern:       195 squares")
   expect shown.contains("The computer's:  201 squares") and shown.ends_with("The computer wins.")
@@ -566,7 +546,7 @@ test "the computer's ice stays its own when the player closes it in" {
   var duel = close_night()
   _ = duel.answer("1s")
   shown = duel.answer("bud a4 s")
-  theirs = ["║ ", "══", "//", `\\`, "╬ "].flat_map(mark => squares_marked(shown, mark))
+  theirs = squares_marked(shown, their_strokes)
   for square in "d13 n16 o17 p18".words() { expect theirs.has(square) }
   expect shown.contains("Your fern:       168 squares")
   expect shown.contains("The computer's:  175 squares") and shown.ends_with("The computer wins.")
