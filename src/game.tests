@@ -1,6 +1,5 @@
-import ./budding { Bud }
 import ./deck { Move }
-import ./grid { Heading }
+import ./nights { Whim }
 import ./rules { steps_per_night }
 
 test "a seed deals the same night again, and starts it level" (seed: Int) {
@@ -15,28 +14,24 @@ test "a stem that's left alone lives until it's near the other fern" (seed: Int)
   expect tent.fern(:player).tips.any(tip => tip.kind is :stem)
 }
 
-// The player buds on the chosen one of their allowed squares, or else plays the card.
-data Whim { move: Move, site: u8?, heading: Heading }
+// The player buds if they have a whim and a square for it, and otherwise plays the card.
+data PrivateIntent { move: Move, whim: Whim? }
 
-fn Whim.on(self, tent: Wall) -> Choice {
-  sites = budding.sites(tent, :player)
-  if @site is some(number) and not sites.is_empty() {
-    :bud(Bud { at: sites[number % sites.size], heading: @heading })
-  } else {
-    :card(@move)
-  }
+fn PrivateIntent.on(self, tent: Wall) -> Choice {
+  bud = @whim?.bud_among(budding.sites(tent, :player)) else return :card(@move)
+  :bud(bud)
 }
 
 test "the computer makes the same move of its own, whatever the player holds and does" (
   seed: Int,
-  whims: [(Whim, Whim); steps_per_night],
+  intents: [(PrivateIntent, PrivateIntent); steps_per_night],
 ) {
   var night = Game(seed, :drowsy), rng = random.new(seed)
-  for (whim, other_whim) in whims {
+  for (intent, other_intent) in intents {
     var other = Game { ..night, player_deck: Deck(edit rng) }
     (ours, theirs) = (night.player_hand(), night.computer_deck.hand)
     before = copy night.wall.fern(:computer)
-    chosen = whim.on(night.wall)
+    chosen = intent.on(night.wall)
     round = night.play(chosen)
 
     expect round.player == match chosen {
@@ -44,7 +39,7 @@ test "the computer makes the same move of its own, whatever the player holds and
       :bud(bud) => Action.bud(bud)
     }
 
-    expect round.computer == other.play(other_whim.on(other.wall)).computer
+    expect round.computer == other.play(other_intent.on(other.wall)).computer
     expect (round.computer is none) == (before.tips.size == 0 and before.buds == 0)
     match round.computer {
       some(:card(change)) => expect theirs.has(change.card) and before.tips.size > 0
@@ -56,11 +51,11 @@ test "the computer makes the same move of its own, whatever the player holds and
 
 test "the moves that are announced are enough to replay a night" (
   seed: Int,
-  whims: [Whim?; steps_per_night],
+  intents: [PrivateIntent?; steps_per_night],
 ) {
   var night = Game(seed, :drowsy), replay = Game(seed, :drowsy).wall
-  for whim in whims {
-    round = night.play(whim.map(one => one.on(replay)))
+  for intent in intents {
+    round = night.play(intent.map(one => one.on(replay)))
     if round.computer is some(action) { replay.perform(:computer, action) }
     if round.player is some(action) { replay.perform(:player, action) }
     replay.grow()

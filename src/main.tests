@@ -3,7 +3,7 @@ import server/scenarios { becomes_true, run_command, start_command }
 import ./budding { Bud }
 import ./choice { Choice }
 import ./deck
-import ./grid { Heading }
+import ./nights { Whim }
 import ./wording
 
 fn with_program(scene: fn()) { scenarios.run(main, autostart: false, scene) }
@@ -18,16 +18,15 @@ test "the command line is checked" with scenarios {
 
 test "a whole night ends with the true coverage and winner" (
   seed: u16,
-  moves: [(deck.Move, u8, Heading); 16],
+  moves: [(deck.Move, Whim); 16],
 ) with scenarios {
   var night = Game(seed, :drowsy), input = ""
-  for (move, site, heading) in moves {
+  for (move, whim) in moves {
     if night.wall.is_alive(:player) or night.wall.fern(:player).buds == 0 {
       input += "{move.slot + 1} {move.kind.name}\n"
       _ = night.play(:card(move))
     } else {
-      sites = budding.sites(night.wall, :player)
-      bud = Bud { at: sites[site % sites.size], heading }
+      bud = whim.bud_among(budding.sites(night.wall, :player)) else panic("the root is free")
       input += "bud {wording.bud_name(bud)}\n"
       _ = night.play(:bud(bud))
     }

@@ -1,5 +1,6 @@
 import ./breath { Breath }
 import ./budding
+import ./nights { Night, dusk }
 import ./reading {
   our_pinhole, our_strokes, our_warm_strokes, read_marks, squares_marked, their_pinhole,
   their_strokes,
@@ -8,20 +9,16 @@ import ./rules { Edit, steps_per_night }
 
 const midnight: [u8] = embed "../test/midnight.txt"
 
-fn dusk() -> Wall { Wall(7, Breath { center: Point { x: 10, y: 3 } }) }
-
 test "the night's picture has ice, tips and breath" {
-  var tent = dusk()
+  var tent = dusk(7)
   tent.grow_for(6)
   expect "{draw(tent, :plain).join("\n")}\n".bytes == midnight
 }
 
-test "sunrise draws each side's ice square for square" (night: [(Edit, Edit); steps_per_night]) {
-  var tent = dusk()
+test "sunrise draws each side's ice square for square" (night: Night) {
+  var tent = dusk(7)
   for (ours, theirs) in night {
-    tent.apply(:player, ours)
-    tent.apply(:computer, theirs)
-    tent.grow()
+    tent.play_round(:card(ours), :card(theirs))
     expect draw(tent, :plain).all(line => line.char_count() == 60)
   }
 
@@ -68,12 +65,10 @@ fn check_every_square(tent: Wall) {
 
 test "any canvas is drawn as the legend says" (tent: Wall) { check_every_square(tent) }
 
-test "each step of a night is drawn as the legend says" (night: [(Edit, Edit); steps_per_night]) {
-  var tent = dusk()
+test "each step of a night is drawn as the legend says" (night: Night) {
+  var tent = dusk(7)
   for (ours, theirs) in night {
-    tent.apply(:player, ours)
-    tent.apply(:computer, theirs)
-    tent.grow()
+    tent.play_round(:card(ours), :card(theirs))
     check_every_square(tent)
   }
 }
@@ -81,10 +76,10 @@ test "each step of a night is drawn as the legend says" (night: [(Edit, Edit); s
 test "the picture alone tells a player who may bud what each square will answer" (
   row: Row,
   warmth: Breath,
-  night: [(Edit, Edit); steps_per_night - 1],
+  night: Night,
 ) {
   var tent = Wall(row, warmth)
-  for (ours, theirs) in night {
+  for (ours, theirs) in night[..steps_per_night - 1] {
     tent.play_round(:card(ours), :card(theirs))
     if budding.refusal(tent, :player) is not none { continue }
     for at, drawn in read_marks(draw(tent, :plain).join("\n")) {
@@ -102,14 +97,14 @@ test "the picture alone tells a player who may bud what each square will answer"
 }
 
 test "stems that meet head on leave a mark, at night and at sunrise" {
-  var tent = Wall(8, Breath { center: Point { x: 10, y: 3 } })
+  var tent = dusk(8)
   tent.grow_for(each(14, 16))
   expect draw(tent, :plain)[9] == ":{"──".repeat(14)}><{"══".repeat(14)}:"
   expect draw(tent, :color)[9].contains("\u{1b}[0m><\u{1b}[35m")
 }
 
 test "color changes nothing else in the picture" {
-  var tent = dusk()
+  var tent = dusk(7)
   tent.grow_for(6)
   var drawn = draw(tent, :color).join("\n")
   expect drawn.contains("\u{1b}[36m──\u{1b}[0m") and drawn.contains("\u{1b}[35m══\u{1b}[0m")
@@ -132,7 +127,7 @@ test "labels letter each row, and number every second column over its squares" (
 }
 
 test "each side's pinholes are in its color" {
-  var tent = dusk()
+  var tent = dusk(7)
   for side in Side.all { tent.apply(side, Edit { card: :fork(:plume), kind: :stem }) }
   tent.grow_for(16)
   drawn = draw(tent, :color).join("\n")

@@ -1,6 +1,7 @@
 import ./breath { Breath }
 import ./fern { Tip }
 import ./grid { Point, Row }
+import ./nights { Night, dusk }
 import ./reading {
   check_width, our_pinhole, our_strokes, squares_marked, their_pinhole, their_strokes,
 }
@@ -20,8 +21,6 @@ test "every coverage is its share of 493 squares, to the nearest tenth of a perc
   }
 }
 
-fn dusk() -> Wall { Wall(8, Breath { center: Point { x: 10, y: 3 } }) }
-
 // The side whose stem never forks, and how that night ends.
 const endings: List<(Side?, Text)> = [
   (some(:computer), "You win!"),
@@ -31,7 +30,7 @@ const endings: List<(Side?, Text)> = [
 
 test "sunrise names the winner, or a draw" {
   (stunted, ending) = each(endings)
-  var tent = dusk()
+  var tent = dusk(8)
   if stunted is some(side) { tent.apply(side, Edit { card: :fork(:single), kind: :stem }) }
   tent.grow_for(16)
 
@@ -41,10 +40,8 @@ test "sunrise names the winner, or a draw" {
   expect lines[24].ends_with(ending)
 }
 
-test "the counts and the verdict at sunrise agree with the picture" (
-  night: [(Edit, Edit); steps_per_night],
-) {
-  var tent = dusk()
+test "the counts and the verdict at sunrise agree with the picture" (night: Night) {
+  var tent = dusk(8)
   for (ours, theirs) in night { tent.play_round(:card(ours), :card(theirs)) }
 
   lines = sunrise(tent, :plain).lines().map(line => "{line}")
@@ -161,11 +158,7 @@ fn fate(tip: Tip, rule: Rule, before: Wall, after: Wall) -> Fate {
   :lives(Tip { ..tip, at, heading, age })
 }
 
-test "a tip that meets none of help's hazards lives" (
-  row: Row,
-  warmth: Breath,
-  night: [(Edit, Edit); steps_per_night],
-) {
+test "a tip that meets none of help's hazards lives" (row: Row, warmth: Breath, night: Night) {
   var tent = Wall(row, warmth)
   for (ours, theirs) in night {
     before = copy tent

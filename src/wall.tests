@@ -1,5 +1,6 @@
 import random
 import ./model { Model }
+import ./nights { Night, Whim }
 import ./rules { Card, Kind }
 
 fn point(x: grid.Column, y: Row) -> Point { Point { x, y } }
@@ -12,7 +13,7 @@ fn footing(tips: [Tip]) -> List<Touch> {
   tips.map(one => Touch { at: one.at, heading: one.heading })
 }
 
-// A wall at dusk with just these tips. The breath is around (20, 3) and (8, 13).
+// A wall before its first step, with just these tips. The breath is around (20, 3) and (8, 13).
 fn wall_with(ours: [Tip], theirs: [Tip] = []) -> Wall {
   var ice = Canvas()
   ice.freeze(footing(ours), footing(theirs))
@@ -155,15 +156,6 @@ test "a bud that faces the edge dies, and a third is refused before anything els
   }
 }
 
-// Both sides' edits for a whole night.
-type Night = [(Edit, Edit); steps_per_night]
-
-fn Wall.play_both(edit self, ours: Edit, theirs: Edit) {
-  @apply(:player, ours)
-  @apply(:computer, theirs)
-  @grow()
-}
-
 fn Wall.owners(self) -> Map<(Int, Int), Text> {
   var owners = Map<(Int, Int), Text>()
   for y in 0..grid.height {
@@ -189,14 +181,30 @@ fn Wall.model_tips(self, side: Side) -> List<model.Tip> {
   })
 }
 
-test "a night matches the plain model at every step" (row: Row, center: Point, night: Night) {
-  var wall = Wall(row, Breath { center }), plain = Model(row, (center.x, center.y))
-  for (ours, theirs) in night {
-    wall.play_both(ours, theirs)
-    plain.play(:player, ours.card, ours.kind)
-    plain.play(:computer, theirs.card, theirs.kind)
-    plain.grow()
+// A side buds if it has a whim and a square for it, and otherwise plays the card.
+data Intent { change: Edit, whim: Whim? = none }
 
+// Each step has the player's intent, and then the computer's.
+fn check_against_model(row: Row, center: Point, night: [[Intent; 2]]) {
+  var wall = Wall(row, Breath { center }), plain = Model(row, (center.x, center.y))
+  squares = List.filled_by(29 * 17, n => point(n % 29, n / 29))
+  for intents in night {
+    for side in Side.all {
+      allowed = squares.filter(at => plain.may_bud(side, (at.x, at.y)))
+      expect budding.sites(wall, side) == allowed
+
+      intent = intents[Int(side)]
+      if intent.whim?.bud_among(allowed) is some(bud) {
+        wall.wake(side, bud)
+        plain.bud(side, (bud.at.x, bud.at.y), (bud.heading.dx, bud.heading.dy))
+      } else {
+        wall.apply(side, intent.change)
+        plain.play(side, intent.change.card, intent.change.kind)
+      }
+    }
+
+    wall.grow()
+    plain.grow()
     expect wall.owners() == plain.ice
     expect wall.model_tips(:player) + wall.model_tips(:computer) == plain.tips
   }
@@ -206,37 +214,17 @@ test "a night matches the plain model at every step" (row: Row, center: Point, n
   }
 }
 
-// A side buds on the chosen one of its allowed squares. If it has none, or chooses none, it edits.
-data Whim { change: Edit, square: u8?, heading: Heading }
+test "a night matches the plain model at every step" (row: Row, center: Point, night: Night) {
+  intents = night.map(((ours, theirs)) => [Intent { change: ours }, Intent { change: theirs }])
+  check_against_model(row, center, intents)
+}
 
 test "a night with buds matches the plain model at every step" (
   row: Row,
   center: Point,
-  night: [[Whim; 2]; steps_per_night],
+  night: [[Intent; 2]; steps_per_night],
 ) {
-  var wall = Wall(row, Breath { center }), plain = Model(row, (center.x, center.y))
-  squares = List.filled_by(29 * 17, n => point(n % 29, n / 29))
-  for whims in night {
-    for side in Side.all {
-      allowed = squares.filter(at => plain.may_bud(side, (at.x, at.y)))
-      expect budding.sites(wall, side) == allowed
-
-      whim = whims[Int(side)]
-      if whim.square is some(number) and not allowed.is_empty() {
-        at = allowed[number % allowed.size]
-        wall.wake(side, Bud { at, heading: whim.heading })
-        plain.bud(side, (at.x, at.y), (whim.heading.dx, whim.heading.dy))
-      } else {
-        wall.apply(side, whim.change)
-        plain.play(side, whim.change.card, whim.change.kind)
-      }
-    }
-
-    wall.grow()
-    plain.grow()
-    expect wall.owners() == plain.ice
-    expect wall.model_tips(:player) + wall.model_tips(:computer) == plain.tips
-  }
+  check_against_model(row, center, night)
 }
 
 test "every living tip that's told to grow does, if its way is clear" (
@@ -256,7 +244,7 @@ test "every living tip that's told to grow does, if its way is clear" (
       }
     }
 
-    wall.play_both(ours, theirs)
+    wall.play_round(:card(ours), :card(theirs))
   }
 }
 
@@ -265,8 +253,8 @@ test "the order of the tips makes no difference" (warmth: Breath, night: Night, 
   for (ours, theirs) in night {
     rng.shuffle(edit shuffled.player.tips)
     rng.shuffle(edit shuffled.computer.tips)
-    wall.play_both(ours, theirs)
-    shuffled.play_both(ours, theirs)
+    wall.play_round(:card(ours), :card(theirs))
+    shuffled.play_round(:card(ours), :card(theirs))
     expect wall.canvas == shuffled.canvas
   }
 }
@@ -274,8 +262,8 @@ test "the order of the tips makes no difference" (warmth: Breath, night: Night, 
 test "swapping the players' edits swaps their coverage" (row: Row, warmth: Breath, night: Night) {
   var wall = Wall(row, warmth), swapped = Wall(row, warmth)
   for (ours, theirs) in night {
-    wall.play_both(ours, theirs)
-    swapped.play_both(theirs, ours)
+    wall.play_round(:card(ours), :card(theirs))
+    swapped.play_round(:card(theirs), :card(ours))
     expect wall.canvas.coverage(:player) == swapped.canvas.coverage(:computer)
     expect wall.canvas.coverage(:computer) == swapped.canvas.coverage(:player)
   }
