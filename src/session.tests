@@ -40,7 +40,7 @@ test "no card is taken once the breath has swelled over the last tip" {
 }
 
 test "a turn shows both plays, both ferns' rules and the player's hand" {
-  var duel = Session(Game(7, :awake))
+  var duel = after(7, "")
   expect duel.look().contains("\n  1  plume       fork at 45°")
   reply = duel.answer("1 s")
   expect reply.starts_with("You play plume on stems.\nThe computer plays split on stems.\n")
@@ -49,16 +49,14 @@ test "a turn shows both plays, both ferns' rules and the player's hand" {
 }
 
 test "the table of rules fits the terminal when both ferns are busy" {
-  var duel = Session(Game(2787, :awake))
-  for line in "1s 4f 3s 1f 1f 3s 1n 3s 3s".words() { _ = duel.answer(line) }
-  shown = duel.look()
+  shown = after(2787, "1s 4f 3s 1f 1f 3s 1n 3s 3s").look()
   expect shown.contains("10 stretch, right in 1, feather in 2")
   expect shown.contains("14 stretch, right in 1, feather in 2")
   check_fit(shown)
 }
 
 test "trying a card looks ahead and plays nothing" {
-  var duel = Session(Game(7, :awake))
+  var duel = after(7, "")
   reply = duel.answer("try 1 s")
   expect reply.contains("If you played plume on stems, and no other rule changed, then at 00:00:")
 
@@ -167,7 +165,7 @@ test "each reply names every move that was made, and shows where that led" (
 }
 
 test "help prints the rules" {
-  var duel = Session(Game(7, :awake))
+  var duel = after(7, "")
   rules = duel.answer("help")
   check_fit(rules)
   expect rules.contains("A square that both ferns reach at once goes to neither.")
@@ -177,9 +175,19 @@ test "help prints the rules" {
   expect rules.contains("A pinhole is a bare square") and rules.contains("** the computer's")
 }
 
-fn after(seed: Int, moves: Str, level: Level = :awake) -> Session {
+// The session once these moves have been played, as in "4s 3s, bud f9 se, 2f". Each is typed on a
+// line of its own.
+fn after(seed: Int, script: Str, level: Level = :awake) -> Session {
   var duel = Session(Game(seed, level))
-  for line in moves.words() { _ = duel.answer(line) }
+  for run in script.split_text(", ") {
+    lines: List<Str> = if run.starts_with("bud ") { [run] } else { run.words().list() }
+    for line in lines {
+      step = duel.night.wall.step
+      _ = duel.answer(line)
+      expect duel.night.wall.step > step
+    }
+  }
+
   duel
 }
 
@@ -299,8 +307,7 @@ test "a player with no tips must bud, and the night runs on once the buds are go
 }
 
 test "a third bud is refused, even while the second one's stem lives" {
-  var duel = after(19, "1s 2f 2s 1s 4f 1f")
-  _ = duel.answer("bud h4 n")
+  var duel = after(19, "1s 2f 2s 1s 4f 1f, bud h4 n")
   best = duel.answer("bud")
   expect duel.answer(best.cut(':').0).contains("\nstems   1 ")
   expect duel.answer(each("bud", "bud h4 n", "try bud h4 n")) == "You have no buds left."
@@ -339,8 +346,7 @@ test "both sides can bud in one step" {
 }
 
 test "a computer with no tips buds, even in the last step" {
-  var duel = after(788, "4s 3s 2n 2n 2f 2f 2f 1s 1f 1n")
-  for line in ["bud m8 ne", "4n", "2n", "4n"] { _ = duel.answer(line) }
+  var duel = after(788, "4s 3s 2n 2n 2f 2f 2f 1s 1f 1n, bud m8 ne, 4n 2n 4n")
   expect duel.answer("3f").contains("step 16 of 16.")
   expect not duel.night.wall.is_alive(:computer)
 
@@ -354,17 +360,13 @@ test "a computer with no tips buds, even in the last step" {
   expect reply.contains("The computer's:  211 squares")
 }
 
-// It's step 12, and both ferns are dense.
-fn dense() -> Session { after(199, "1s 1n 1s 1s 1s 1n 1n 1s 1n 1f 4f") }
-
-fn dense_at_last_step() -> Session {
-  var duel = dense()
-  for line in ["bud n7 e", "1n", "1n", "1f"] { _ = duel.answer(line) }
-  duel
+// It's step 16, and both ferns are dense.
+fn dense() -> Session {
+  after(199, "1s 1n 1s 1s 1s 1n 1n 1s 1n 1f 4f, bud n7 e, 1n 1n 1f")
 }
 
 test "a try draws and counts the pinholes just when it reaches sunrise" {
-  var duel = dense()
+  var duel = after(199, "1s 1n 1s 1s 1s 1n 1n 1s 1n 1f 4f")
   early = duel.answer("try bud n7 e")
   expect early.contains("then at 05:30:") and early.contains("Ice: you 146, the computer 168.")
   expect not early.contains("*")
@@ -378,7 +380,7 @@ test "a try draws and counts the pinholes just when it reaches sunrise" {
 }
 
 test "in the last turn the pinholes are still bare, but the list of buds counts them" {
-  var duel = dense_at_last_step()
+  var duel = dense()
   shown = duel.look()
   expect shown.contains("step 16 of 16. Ice: you 161, the computer 174.")
   expect mark_at(shown, "b3") == "  " and mark_at(shown, "q10") == "  "
@@ -392,7 +394,7 @@ test "in the last turn the pinholes are still bare, but the list of buds counts 
 }
 
 test "the pinholes frost over after the last step has grown, and can turn the verdict" {
-  var duel = dense_at_last_step()
+  var duel = dense()
   reply = duel.answer("bud b11 s")
   expect reply.ends_with("""
     ---+
@@ -423,9 +425,7 @@ test "the computer's search counts the pinholes once it reaches sunrise" {
 }
 
 test "a seam and a square of the player's ice stay as they are when the computer closes them in" {
-  var duel = after(6, "1f 3s 1s 4n 3f 1f 4s 4n 1s 3n 1f 3s 3f", :sharp)
-  for line in ["bud p5 sw", "3f", "2n"] { _ = duel.answer(line) }
-  shown = duel.look()
+  shown = after(6, "1f 3s 1s 4n 3f 1f 4s 4n 1s 3n 1f 3s 3f, bud p5 sw, 3f 2n", :sharp).look()
   expect shown.contains("SUNRISE")
 
   theirs = squares_marked(shown, their_strokes)
@@ -497,44 +497,32 @@ test "the marks on warm ice come and go with the breath, in a turn and in a try"
   expect warm_ice(shrunk) == "" and mark_at(shrunk, "l8") == "──"
 }
 
-// It's step 11, and the breath has swelled over both ferns.
-fn breathed_on() -> Session { after(0, "3s 3n 1s 1s 3f 3f 1f 2s 1f 1n") }
-
 test "the computer's warm ice has no mark" {
-  shown = breathed_on().look()
+  // It's step 11, and the breath has swelled over both ferns.
+  shown = after(0, "3s 3n 1s 1s 3f 3f 1f 2s 1f 1n").look()
   expect warm_ice(shown) == `l8 ─~, l9 \~, m10 \~, m7 ┼~, n7 ─~, o7 ┼~, p9 /~`
   expect mark_at(shown, "d23") == "══" and mark_at(shown, "f21") == `\\`
 }
 
 test "no picture of sunrise has a ~" {
-  var duel = breathed_on()
-  for line in ["1n", "2n", "3n"] { _ = duel.answer(line) }
+  var duel = after(0, "3s 3n 1s 1s 3f 3f 1f 2s 1f 1n 1n 2n 3n")
   expect duel.look().contains("step 14 of 16.") and mark_at(duel.look(), "m10") == `\~`
 
   tried = duel.answer("try 1f")
   expect tried.contains("then at 06:00:") and not tried.contains("~")
 
-  for line in ["bud b7 nw", "1f", "1f"] { _ = duel.answer(line) }
-  expect duel.look().contains("SUNRISE") and not duel.look().contains("~")
-}
-
-// It's step 15 of a night that the player narrowly loses.
-fn close_night() -> Session {
-  var duel = after(72, "4s 3s 3f 3s 1f 4s 2s 2f 2n 2s 2s", :drowsy)
-  for line in ["bud j10 sw", "1f", "1f"] { _ = duel.answer(line) }
-  duel
+  shown = after(0, "3s 3n 1s 1s 3f 3f 1f 2s 1f 1n 1n 2n 3n, bud b7 nw, 1f 1f").look()
+  expect shown.contains("SUNRISE") and not shown.contains("~")
 }
 
 test "an upright stroke is marked when it's warm" {
-  shown = close_night().look()
+  shown = after(72, "4s 3s 3f 3s 1f 4s 2s 2f 2n 2s 2s, bud j10 sw, 1f 1f", :drowsy).look()
   expect shown.contains("step 15 of 16.")
   expect mark_at(shown, "m8") == "│~" and mark_at(shown, "n8") == "│~"
 }
 
 test "a seam that the player closes in stays a seam" {
-  var duel = breathed_on()
-  for line in ["1n", "2n", "3n", "bud b7 nw", "1f", "1f"] { _ = duel.answer(line) }
-  shown = duel.look()
+  shown = after(0, "3s 3n 1s 1s 3f 3f 1f 2s 1f 1n 1n 2n 3n, bud b7 nw, 1f 1f").look()
   expect mark_at(shown, "c14") == "><"
   expect squares_marked(shown, our_strokes).has("n15")
   expect shown.contains("\nPinholes: you 16, the computer 26.\n")
@@ -543,9 +531,8 @@ test "a seam that the player closes in stays a seam" {
 }
 
 test "the computer's ice stays its own when the player closes it in" {
-  var duel = close_night()
-  _ = duel.answer("1s")
-  shown = duel.answer("bud a4 s")
+  shown =
+    after(72, "4s 3s 3f 3s 1f 4s 2s 2f 2n 2s 2s, bud j10 sw, 1f 1f 1s, bud a4 s", :drowsy).look()
   theirs = squares_marked(shown, their_strokes)
   for square in "d13 n16 o17 p18".words() { expect theirs.has(square) }
   expect shown.contains("Your fern:       168 squares")
