@@ -5,7 +5,7 @@ import ./game { Game }
 import ./picture { Ink }
 import ./screen
 
-pub type Session { night: Game, ink: Ink, has_quit: Bool = false }
+pub type Session { pub readonly night: Game, ink: Ink, has_quit: Bool = false }
   claim every method { @night.wall.canvas.keeps_ice_of(old @night.wall.canvas) }
 
 pub fn Session.new(take night: Game, ink: Ink = :plain) -> Session { Session { night, ink } }
