@@ -16,6 +16,15 @@ test "the command line is checked" with scenarios {
   })
 }
 
+test "a seed may be negative, but has to be a number" with scenarios {
+  with_program(() => {
+    expect run_command("--seed -5").stdout.starts_with("FROST ON THE TENT WALL (seed -5)\n")
+
+    refused = run_command("--seed x")
+    expect refused.exit_code == 2 and refused.stdout == ""
+  })
+}
+
 test "a whole night ends with the true coverage and winner" (
   seed: u16,
   moves: [(deck.Move, Whim); 16],

@@ -100,6 +100,14 @@ test "a turn shows both plays, both ferns' rules and the player's hand" {
   expect reply.contains("\n  1  split ")
 }
 
+// README.md shows this turn.
+const whole_turn: [u8] = embed "../test/turn.txt"
+
+test "a whole turn is printed line for line" {
+  var duel = after(31, "4s 3s 3s 2f 2s")
+  expect "{duel.answer("bud f9 se")}\n".bytes == whole_turn
+}
+
 test "the table of rules fits the terminal when both ferns are busy" {
   shown = after(2787, "1s 4f 3s 1f 1f 3s 1n 3s 3s").look()
   expect shown.contains("10 stretch, right in 1, feather in 2")
@@ -162,4 +170,11 @@ test "help prints the rules" {
   expect rules.contains("Your warm ice has a ~, as in │~.")
   expect rules.contains("Each side has 2 buds a night.") and rules.contains("\n  bud k9 ne ")
   expect rules.contains("A pinhole is a bare square") and rules.contains("** the computer's")
+}
+
+test "a command's short form gets the same reply" {
+  var duel = after(3, "")
+  expect duel.answer("l") == duel.answer("look")
+  expect duel.answer("h") == duel.answer("help")
+  expect duel.answer("try2s").ends_with("Ice: you 15, the computer 15. You haven't played yet.")
 }

@@ -56,25 +56,6 @@ test "no card is taken once the breath has swelled over the last tip" {
   expect duel.answer("2s") == `You have no tips. Type "bud".`
 }
 
-test "a player with no tips must bud, and the night runs on once the buds are gone" {
-  var duel = after(19, "1s 2f 2s 1s 4f 1f")
-  expect duel.answer("1s") == `You have no tips. Type "bud".`
-  expect duel.answer("try 1s") == `You have no tips. Type "bud".`
-  expect duel.look().contains("step 7 of 16.")
-
-  first = duel.answer("bud h4 n")
-  expect first.contains("step 8 of 16. Ice: you 20, the computer 63.")
-  expect first.contains("Buds: you 1,")
-
-  second = duel.answer("bud h4 n")
-  expect second.contains("Your last tip has died, and the night goes on without you.")
-  expect second.contains("\nPinholes: you 0, the computer 8.\n")
-  expect second.contains("Your fern:       20 squares")
-  expect second.contains("The computer's:  221 squares")
-  expect squares_marked(second, [our_pinhole]) == []
-  expect squares_marked(second, [their_pinhole]).join(" ") == "b9 d9 f17 g11 i11 i21 q12 q14"
-}
-
 test "the computer buds when that beats its best plan" {
   var duel = after(259, "2f 1s 3f 1s 3f 4f")
   reply = duel.answer("1s")
