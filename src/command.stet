@@ -1,11 +1,11 @@
 // Reads what the player types.
 import ./budding { Bud }
-import ./choice { Choice }
-import ./deck { Move, Slot }
+import ./deck { PrivateCardPlay, Slot }
 import ./grid { Column, Heading, Point, Row, row_letters }
+import ./moves { PrivateMove }
 import ./rules { Kind }
 
-pub type Command = play(Choice) | preview(Choice) | list_buds | look | help | quit
+pub type Command = play(PrivateMove) | preview(PrivateMove) | list_buds | look | help | quit
 
 pub table Mistake | advice: Str {
   unknown         | "Type a card and a kind of tip, as in \"2 stems\", or type \"help\"."
@@ -16,18 +16,18 @@ pub table Mistake | advice: Str {
 
 pub fn parse(line: Str) -> Command {
   typed = line.trim().lower_ascii()
-  if typed.strip_prefix("try") is some(rest) { return :preview(parse_choice(rest.trim())) }
+  if typed.strip_prefix("try") is some(rest) { return :preview(parse_move(rest.trim())) }
   match typed {
     "bud" => :list_buds
     "look" | "l" => :look
     "help" | "h" | "?" => :help
     "quit" | "q" => :quit
-    else => :play(parse_choice(typed))
+    else => :play(parse_move(typed))
   }
 }
 
-fn parse_choice(text: Str) -> Choice {
-  if text.words().first() != "bud" { return :card(parse_move(text)) }
+fn parse_move(text: Str) -> PrivateMove {
+  if text.words().first() != "bud" { return :card(parse_card_play(text)) }
   :bud(parse_bud(text) else fail Mistake.no_such_bud)
 }
 
@@ -45,7 +45,7 @@ fn parse_square(word: [u8]) -> Point? {
 }
 
 // Reads a card's number, and then a kind or the start of one, as in "2 stems" or "2s".
-fn parse_move(text: Str) -> Move {
+fn parse_card_play(text: Str) -> PrivateCardPlay {
   end = text.skip(0, digits)
   if end == 0 { fail Mistake.unknown }
   number = text[..end].to_int() else fail Mistake.no_such_card
@@ -54,7 +54,7 @@ fn parse_move(text: Str) -> Move {
   word = text[end..].trim()
   if word.is_empty() { fail Mistake.no_such_kind }
   kind = Kind.all.first_where(one => "{one.name}s".starts_with(word)) else fail Mistake.no_such_kind
-  Move { slot, kind }
+  PrivateCardPlay { slot, kind }
 }
 
 const digits = ascii_set("0123456789")

@@ -1,9 +1,9 @@
 import ./wording
 
-expect parse("2 stems") == :play(:card(Move { slot: 1, kind: :stem }))
-expect parse(" 4\tFrond ") == :play(:card(Move { slot: 3, kind: :frond }))
-expect parse("1n") == :play(:card(Move { slot: 0, kind: :needle }))
-expect parse("try 3 f") == :preview(:card(Move { slot: 2, kind: :frond }))
+expect parse("2 stems") == :play(:card(PrivateCardPlay { slot: 1, kind: :stem }))
+expect parse(" 4\tFrond ") == :play(:card(PrivateCardPlay { slot: 3, kind: :frond }))
+expect parse("1n") == :play(:card(PrivateCardPlay { slot: 0, kind: :needle }))
+expect parse("try 3 f") == :preview(:card(PrivateCardPlay { slot: 2, kind: :frond }))
 expect parse("LOOK") == :look
 expect parse("?") == :help
 expect parse("q") == :quit

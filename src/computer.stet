@@ -1,9 +1,9 @@
 // The computer's choice of move. It's given only the wall and its own hand.
 import ./budding { Bud }
 import ./canvas { Side }
-import ./choice { Choice }
-import ./deck { Hand, Move, Slot, hand_size }
+import ./deck { Hand, PrivateCardPlay, Slot, hand_size }
 import ./grid { Heading, Point }
+import ./moves { PrivateMove }
 import ./rules { Kind, steps_per_night }
 import ./wall { Wall }
 
@@ -22,11 +22,11 @@ table promise(kind: Kind) -> Int {
 }
 
 // It supposes that the other side makes no move. Of equal choices, it takes the first.
-pub fn choose(tent: Wall, side: Side, hand: Hand, level: Level) -> Choice? {
+pub fn choose(tent: Wall, side: Side, hand: Hand, level: Level) -> PrivateMove? {
   require not tent.is_sunrise()
 
   // Its choice is legal, and it only passes if none is.
-  claim if result is some(chosen) { chosen.is_legal(tent, side) }
+  claim if result is some(private_move) { private_move.is_legal(tent, side) }
   claim if tent.is_alive(side) { result is not none }
   claim every at: Point {
     if budding.is_allowed(tent, side, at) { result is not none }
@@ -34,49 +34,54 @@ pub fn choose(tent: Wall, side: Side, hand: Hand, level: Level) -> Choice? {
 
   // The cards come first, so that a bud has to score strictly more than any plan.
   options = card_options(tent, Search { side, hand, level }) + bud_options(tent, side, level)
-  options.max_by(option => option.score)?.choice
+  options.max_by(option => option.score)?.private_move
 }
 
-data Option { choice: Choice, score: Int }
+data Option { private_move: PrivateMove, score: Int }
 
 fn card_options(tent: Wall, search: Search) -> List<Option> {
   require not tent.is_sunrise()
-  claim every option in result { option.choice.is_legal(tent, search.side) }
+  claim every option in result { option.private_move.is_legal(tent, search.side) }
   claim if tent.is_alive(search.side) { result.size > 0 }
 
   if not tent.is_alive(search.side) { return [] }
-  openings = moves(used: [])
-  prove openings.has(Move { slot: 0, kind: :stem })
-  openings.map(move => Option { choice: :card(move), score: search.value(tent, move, used: []) })
+  openings = card_plays(used: [])
+  prove openings.has(PrivateCardPlay { slot: 0, kind: :stem })
+  openings.map(private_play => Option {
+    private_move: :card(private_play),
+    score: search.value(tent, private_play, used: []),
+  })
 }
 
 fn bud_options(tent: Wall, side: Side, level: Level) -> List<Option> {
-  claim every option in result { option.choice.is_legal(tent, side) }
+  claim every option in result { option.private_move.is_legal(tent, side) }
   claim every at: Point {
     if budding.is_allowed(tent, side, at) { result.size > 0 }
   }
 
   var options = List<Option>()
   for at in budding.sites(tent, side) {
-    invariant every option in options { option.choice.is_legal(tent, side) }
+    invariant every option in options { option.private_move.is_legal(tent, side) }
 
     for heading in Heading.all {
       bud = Bud { at, heading }
       future = tent.forecast(side, :bud(bud), level.steps)
-      options.push(Option { choice: :bud(bud), score: judge(future, side) })
+      options.push(Option { private_move: :bud(bud), score: judge(future, side) })
     }
   }
 
   options
 }
 
-fn moves(used: [Slot]) -> List<Move> {
-  claim every move: Move { result.has(move) == not used.has(move.slot) }
+fn card_plays(used: [Slot]) -> List<PrivateCardPlay> {
+  claim every private_play: PrivateCardPlay {
+    result.has(private_play) == not used.has(private_play.slot)
+  }
 
-  var found = List<Move>()
+  var found = List<PrivateCardPlay>()
   for slot in 0..hand_size {
     if used.has(slot) { continue }
-    for kind in Kind.all { found.push(Move { slot, kind }) }
+    for kind in Kind.all { found.push(PrivateCardPlay { slot, kind }) }
   }
 
   found
@@ -84,24 +89,25 @@ fn moves(used: [Slot]) -> List<Move> {
 
 data Search { side: Side, hand: Hand, level: Level }
 
-// The best score that can follow from this move, when the `used` cards were played before it.
-fn Search.value(self, before: Wall, move: Move, used: [Slot]) -> Int {
+// The best score that can follow from this card, when the `used` cards were played before it.
+fn Search.value(self, before: Wall, private_play: PrivateCardPlay, used: [Slot]) -> Int {
   require not before.is_sunrise()
 
   // No plan plays one card twice.
-  proved require not used.has(move.slot)
+  proved require not used.has(private_play.slot)
 
   var tent = copy before
-  tent.apply(@side, move.edit_from(@hand))
+  tent.apply(@side, private_play.revealed(@hand))
   tent.grow()
 
-  played = used + [move.slot]
+  played = used + [private_play.slot]
   if played.size == @level.edits or tent.is_sunrise() {
     tent.grow_for(@level.steps - played.size)
     return judge(tent, @side)
   }
 
-  moves(played).map(next => @value(tent, next, played)).max() else panic("a search leaves a card")
+  card_plays(played).map(next => @value(tent, next, played)).max()
+    else panic("a search leaves a card")
 }
 
 fn judge(tent: Wall, side: Side) -> Int { prospects(tent, side) - prospects(tent, side.rival()) }

@@ -2,14 +2,14 @@ import random
 import ./breath { Breath }
 import ./deck { Deck }
 import ./grid { Point }
-import ./rules { Edit }
+import ./rules { CardPlay }
 
 test "it finds an edit that only pays in the third step" {
   // There are no fronds until the second step, and they first obey their rule in the third.
   var tent = Wall(8, Breath { center: Point { x: 12, y: 3 } })
   hand: Hand = [:turn(:straight), :turn(:straight), :grow(:dash), :turn(:straight)]
-  tent.apply(:computer, Edit { card: :grow(:dash), kind: :stem })
-  expect choose(tent, :computer, hand, :drowsy) == :card(Move { slot: 2, kind: :frond })
+  tent.apply(:computer, CardPlay { card: :grow(:dash), kind: :stem })
+  expect choose(tent, :computer, hand, :drowsy) == :card(PrivateCardPlay { slot: 2, kind: :frond })
 }
 
 test "it saves a stem that's growing toward breath" {
@@ -21,8 +21,8 @@ test "it saves a stem that's growing toward breath" {
 
   hand: Hand = [:turn(:straight), :grow(:stretch), :turn(:curl_left), :turn(:straight)]
   for _ in 0..3 {
-    some(:card(move)) = choose(tent, :computer, hand, level) else panic("the stem has died")
-    tent.apply(:computer, Edit { card: hand[move.slot], kind: move.kind })
+    some(:card(private_play)) = choose(tent, :computer, hand, level) else panic("the stem has died")
+    tent.apply(:computer, CardPlay { card: hand[private_play.slot], kind: private_play.kind })
     tent.grow()
   }
 
@@ -35,7 +35,7 @@ test "with no tips it buds, and with no buds either it passes" {
 
   // Its root is in a corner, and each of its stems runs off the wall at once.
   var tent = Wall(0, Breath { center: Point { x: 14, y: 8 } })
-  tent.apply(:computer, Edit { card: :turn(:curl_left), kind: :stem })
+  tent.apply(:computer, CardPlay { card: :turn(:curl_left), kind: :stem })
   tent.grow()
   for _ in 0..2 {
     expect choose(tent, :computer, hand, level) is some(:bud(_))
@@ -54,13 +54,13 @@ table foresight(level: Level) -> (Int, Int) {
   :sharp  => (3, 7)
 }
 
-fn plans(cards: Int) -> List<List<Move>> {
+fn plans(cards: Int) -> List<List<PrivateCardPlay>> {
   if cards == 0 { return [[]] }
-  var all = List<List<Move>>()
+  var all = List<List<PrivateCardPlay>>()
   for plan in plans(cards - 1) {
     for slot in 0..4 {
-      if plan.any(move => move.slot == slot) { continue }
-      for kind in Kind.all { all.push(plan + [Move { slot, kind }]) }
+      if plan.any(private_play => private_play.slot == slot) { continue }
+      for kind in Kind.all { all.push(plan + [PrivateCardPlay { slot, kind }]) }
     }
   }
 
@@ -73,11 +73,11 @@ fn worth(tent: Wall, side: Side) -> Int {
   4 * tent.canvas.coverage(side) + per_step * (16 - tent.step)
 }
 
-fn lead_after(start: Wall, hand: Hand, plan: [Move], steps: Int) -> Int {
+fn lead_after(start: Wall, hand: Hand, plan: [PrivateCardPlay], steps: Int) -> Int {
   var tent = copy start
   for step in 0..min(steps, 16 - start.step) {
-    if plan.get(step) is some(move) {
-      tent.apply(:computer, Edit { card: hand[move.slot], kind: move.kind })
+    if plan.get(step) is some(private_play) {
+      tent.apply(:computer, CardPlay { card: hand[private_play.slot], kind: private_play.kind })
     }
 
     tent.grow()
@@ -103,7 +103,7 @@ fn plain_bud(start: Wall, steps: Int) -> (Bud, Int)? {
   best
 }
 
-fn plain_choice(tent: Wall, hand: Hand, level: Level) -> Choice? {
+fn plain_choice(tent: Wall, hand: Hand, level: Level) -> PrivateMove? {
   (cards, steps) = foresight(level)
   best_bud = plain_bud(tent, steps)
   if tent.fern(:computer).tips.is_empty() { return :bud((try best_bud).0) }
@@ -117,9 +117,10 @@ fn plain_choice(tent: Wall, hand: Hand, level: Level) -> Choice? {
   }
 }
 
-fn make_move(edit tent: Wall, side: Side, edit cards: Deck, chosen: Choice?) {
-  match chosen {
-    some(:card(move)) => tent.apply(side, Edit { card: cards.play(move.slot), kind: move.kind })
+fn make_move(edit tent: Wall, side: Side, edit cards: Deck, private_move: PrivateMove?) {
+  match private_move {
+    some(:card(private_play)) =>
+      tent.apply(side, CardPlay { card: cards.play(private_play.slot), kind: private_play.kind })
     some(:bud(bud)) => tent.wake(side, bud)
     none => {}
   }
@@ -131,14 +132,14 @@ test "each level takes the plan or the bud that puts it furthest ahead of the ot
   set_time_limit(120s)
   (level, seed) = (each(Level.all), each(0..8))
   var rng = random.new(seed), tent = Wall(7, Breath { center: Point { x: 9, y: 11 } })
-  var ours = Deck(edit rng), theirs = Deck(edit rng)
+  var our_deck = Deck(edit rng), their_deck = Deck(edit rng)
   while not tent.is_sunrise() {
-    our_move = choose(tent, :player, ours.hand, :awake)
-    their_move = choose(tent, :computer, theirs.hand, level)
-    expect their_move == plain_choice(tent, theirs.hand, level)
+    ours = choose(tent, :player, our_deck.hand, :awake)
+    theirs = choose(tent, :computer, their_deck.hand, level)
+    expect theirs == plain_choice(tent, their_deck.hand, level)
 
-    make_move(edit tent, :player, edit ours, our_move)
-    make_move(edit tent, :computer, edit theirs, their_move)
+    make_move(edit tent, :player, edit our_deck, ours)
+    make_move(edit tent, :computer, edit their_deck, theirs)
     tent.grow()
   }
 }
@@ -146,16 +147,16 @@ test "each level takes the plan or the bud that puts it furthest ahead of the ot
 // Plays a night against a player of the given level, or one that plays at random.
 fn winner(seed: Int, player: Level?, computer: Level) -> Side? {
   var rng = random.new(seed), tent = Wall(7, Breath { center: Point { x: 9, y: 11 } })
-  var ours = Deck(edit rng), theirs = Deck(edit rng)
+  var our_deck = Deck(edit rng), their_deck = Deck(edit rng)
   while not tent.is_sunrise() {
-    our_move: Choice? = match player {
-      some(level) => choose(tent, :player, ours.hand, level)
-      none => :card(Move { slot: rng.below(hand_size), kind: Kind.all[rng.below(3)] })
+    ours: PrivateMove? = match player {
+      some(level) => choose(tent, :player, our_deck.hand, level)
+      none => :card(PrivateCardPlay { slot: rng.below(hand_size), kind: Kind.all[rng.below(3)] })
     }
 
-    their_move = choose(tent, :computer, theirs.hand, computer)
-    make_move(edit tent, :player, edit ours, our_move)
-    make_move(edit tent, :computer, edit theirs, their_move)
+    theirs = choose(tent, :computer, their_deck.hand, computer)
+    make_move(edit tent, :player, edit our_deck, ours)
+    make_move(edit tent, :computer, edit their_deck, theirs)
     tent.grow()
   }
 

@@ -1,16 +1,18 @@
 // One player's cards.
 import random
-import ./rules { Card, Edit, Kind, steps_per_night }
+import ./rules { Card, CardPlay, Kind, steps_per_night }
 
 pub const hand_size = 4
 
 pub type Hand = [Card; hand_size]
 pub type Slot = Int where 0 <= it < hand_size
 
-// A move names a place in the hand and not a card, so nobody can play a card that they don't hold.
-pub data Move { slot: Slot, kind: Kind }
+// This names a place in the hand and not a card, so nobody can play a card that they don't hold.
+pub data PrivateCardPlay { slot: Slot, kind: Kind }
 
-pub fn Move.edit_from(self, hand: Hand) -> Edit { Edit { card: hand[@slot], kind: @kind } }
+pub fn PrivateCardPlay.revealed(self, hand: Hand) -> CardPlay {
+  CardPlay { card: hand[@slot], kind: @kind }
+}
 
 // Each card, and how many of it a deck has. There are enough to refill a hand all night.
 pub const contents: [(Card, Int)] = [

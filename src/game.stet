@@ -3,12 +3,12 @@ import random
 import ./breath { Breath }
 import ./budding
 import ./canvas { Canvas, Side }
-import ./choice { Action, Choice, edit_in }
 import ./computer { Level }
 import ./deck { Deck, Hand }
 import ./grid { Point, height, width }
 import ./growth
-import ./rules { Edit, steps_per_night }
+import ./moves { Move, PrivateMove, card_play_in }
+import ./rules { CardPlay, steps_per_night }
 import ./wall { Wall }
 
 pub type Game { pub readonly wall: Wall, level: Level, player_deck: Deck, computer_deck: Deck }
@@ -33,7 +33,7 @@ spec fn is_rooted(ice: Canvas, side: Side) -> Bool {
 }
 
 // What each side did. A side with neither tips nor buds does nothing.
-pub data Round { player: Action?, computer: Action? }
+pub data Round { player: Move?, computer: Move? }
 
 // The stems start near the middle row, so that they'll meet, and the breath lies beside their way.
 pub fn Game.new(seed: Int, level: Level) -> Game {
@@ -55,20 +55,20 @@ pub fn Game.new(seed: Int, level: Level) -> Game {
 pub fn Game.player_hand(self) -> Hand { @player_deck.hand }
 
 // Both sides choose before either move takes effect, and then both ferns grow.
-pub fn Game.play(edit self, move: Choice?) -> Round {
+pub fn Game.play(edit self, private_move: PrivateMove?) -> Round {
   require not @wall.is_sunrise()
-  proved require if move is some(:bud(bud)) { budding.is_allowed(@wall, :player, bud.at) }
+  proved require if private_move is some(:bud(bud)) { budding.is_allowed(@wall, :player, bud.at) }
 
   // The computer's move comes from its own hand, and doesn't depend on the player's move.
   claim result.computer
-    == (old self).computer_move().map(own => own.action_from((old @computer_deck).hand))
-  claim result.player == move.map(own => own.action_from((old @player_deck).hand))
+    == (old self).computer_move().map(own => own.revealed((old @computer_deck).hand))
+  claim result.player == private_move.map(own => own.revealed((old @player_deck).hand))
 
   // Each card is spent from the deck of the side that played it.
-  claim if result.player is some(:card(change)) { (old @player_deck).hand.has(change.card) }
-  claim if result.computer is some(:card(change)) { (old @computer_deck).hand.has(change.card) }
-  claim @player_deck.has_spent(old @player_deck, edit_in(result.player)?.card)
-  claim @computer_deck.has_spent(old @computer_deck, edit_in(result.computer)?.card)
+  claim if result.player is some(:card(play)) { (old @player_deck).hand.has(play.card) }
+  claim if result.computer is some(:card(play)) { (old @computer_deck).hand.has(play.card) }
+  claim @player_deck.has_spent(old @player_deck, card_play_in(result.player)?.card)
+  claim @computer_deck.has_spent(old @computer_deck, card_play_in(result.computer)?.card)
 
   // A bud leaves its side's hand and pile just as they were.
   claim if result.player is some(:bud(_)) { @player_deck == old @player_deck }
@@ -96,17 +96,16 @@ pub fn Game.play(edit self, move: Choice?) -> Round {
   }
 
   // It plays the move that the search found.
-  claim if result.computer is some(action) {
-    last computer.choose returned some(found)
-      and action == found.action_from((old @computer_deck).hand)
+  claim if result.computer is some(move) {
+    last computer.choose returned some(found) and move == found.revealed((old @computer_deck).hand)
   }
 
   // The moves that are announced are the only ones, and they're in force as the ferns grow.
   spec earlier = old @wall
   claim @wall.fern(:player).rules
-    .is_edit_of(earlier.fern(:player).rules, edit_in(result.player), earlier.step)
+    .is_edit_of(earlier.fern(:player).rules, card_play_in(result.player), earlier.step)
   claim @wall.fern(:computer).rules
-    .is_edit_of(earlier.fern(:computer).rules, edit_in(result.computer), earlier.step)
+    .is_edit_of(earlier.fern(:computer).rules, card_play_in(result.computer), earlier.step)
   claim growth.is_round(earlier, @wall, result.player, result.computer)
 
   // A fern that has died stays dead, unless it spends a bud.
@@ -118,7 +117,7 @@ pub fn Game.play(edit self, move: Choice?) -> Round {
 
   reply = @computer_move()
   round = Round {
-    player: spend(edit @player_deck, move),
+    player: spend(edit @player_deck, private_move),
     computer: spend(edit @computer_deck, reply),
   }
 
@@ -126,7 +125,7 @@ pub fn Game.play(edit self, move: Choice?) -> Round {
   round
 }
 
-fn Game.computer_move(self) -> Choice? {
+fn Game.computer_move(self) -> PrivateMove? {
   require not @wall.is_sunrise()
 
   computer.choose(@wall, :computer, @computer_deck.hand, @level)
@@ -147,11 +146,12 @@ pub proof fn forced_bud_has_a_site(night: Game, side: Side) {
   claim any at: Point { budding.is_allowed(night.wall, side, at) }
 }
 
-fn spend(edit cards: Deck, move: Choice?) -> Action? {
+fn spend(edit cards: Deck, private_move: PrivateMove?) -> Move? {
   proved require cards.draws_left() > 0
 
-  match try move {
-    :card(chosen) => :card(Edit { card: cards.play(chosen.slot), kind: chosen.kind })
+  match try private_move {
+    :card(private_play) =>
+      :card(CardPlay { card: cards.play(private_play.slot), kind: private_play.kind })
     :bud(bud) => :bud(bud)
   }
 }

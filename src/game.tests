@@ -1,4 +1,4 @@
-import ./deck { Move }
+import ./deck { PrivateCardPlay }
 import ./nights { Whim }
 import ./rules { steps_per_night }
 
@@ -15,10 +15,10 @@ test "a stem that's left alone lives until it's near the other fern" (seed: Int)
 }
 
 // The player buds if they have a whim and a square for it, and otherwise plays the card.
-data PrivateIntent { move: Move, whim: Whim? }
+data PrivateIntent { private_play: PrivateCardPlay, whim: Whim? }
 
-fn PrivateIntent.on(self, tent: Wall) -> Choice {
-  bud = @whim?.bud_among(budding.sites(tent, :player)) else return :card(@move)
+fn PrivateIntent.on(self, tent: Wall) -> PrivateMove {
+  bud = @whim?.bud_among(budding.sites(tent, :player)) else return :card(@private_play)
   :bud(bud)
 }
 
@@ -31,18 +31,19 @@ test "the computer makes the same move of its own, whatever the player holds and
     var other = Game { ..night, player_deck: Deck(edit rng) }
     (ours, theirs) = (night.player_hand(), night.computer_deck.hand)
     before = copy night.wall.fern(:computer)
-    chosen = intent.on(night.wall)
-    round = night.play(chosen)
+    private_move = intent.on(night.wall)
+    round = night.play(private_move)
 
-    expect round.player == match chosen {
-      :card(move) => Action.card(Edit { card: ours[move.slot], kind: move.kind })
-      :bud(bud) => Action.bud(bud)
+    expect round.player == match private_move {
+      :card(private_play) =>
+        Move.card(CardPlay { card: ours[private_play.slot], kind: private_play.kind })
+      :bud(bud) => Move.bud(bud)
     }
 
     expect round.computer == other.play(other_intent.on(other.wall)).computer
     expect (round.computer is none) == (before.tips.size == 0 and before.buds == 0)
     match round.computer {
-      some(:card(change)) => expect theirs.has(change.card) and before.tips.size > 0
+      some(:card(play)) => expect theirs.has(play.card) and before.tips.size > 0
       some(:bud(_)) => expect night.wall.fern(:computer).buds == before.buds - 1
       none => {}
     }
@@ -56,8 +57,8 @@ test "the moves that are announced are enough to replay a night" (
   var night = Game(seed, :drowsy), replay = Game(seed, :drowsy).wall
   for intent in intents {
     round = night.play(intent.map(one => one.on(replay)))
-    if round.computer is some(action) { replay.perform(:computer, action) }
-    if round.player is some(action) { replay.perform(:player, action) }
+    if round.computer is some(move) { replay.perform(:computer, move) }
+    if round.player is some(move) { replay.perform(:player, move) }
     replay.grow()
     expect night.wall == replay
   }
@@ -69,7 +70,7 @@ test "the computer plays what a search at the night's level finds" {
   while not night.wall.is_sunrise() and night.wall.is_alive(:computer) {
     hand = night.computer_deck.hand
     best = computer.choose(night.wall, :computer, hand, level)
-    expect night.play(none).computer == best.map(one => one.action_from(hand))
+    expect night.play(none).computer == best.map(one => one.revealed(hand))
   }
 }
 
@@ -81,7 +82,7 @@ test "the computer plays on without a stem, and without a rival, while it has ti
       tips = night.wall.fern(:computer).tips
       buds = night.wall.fern(:computer).buds
       is_alone = night.wall.fern(:player).tips.is_empty()
-      has_played = night.play(:card(Move { slot: 0, kind: :stem })).computer is not none
+      has_played = night.play(:card(PrivateCardPlay { slot: 0, kind: :stem })).computer is not none
       expect has_played == (tips.size > 0 or buds > 0)
 
       if has_played and tips.all(tip => tip.kind is not :stem) { stemless_rounds += 1 }

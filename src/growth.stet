@@ -1,14 +1,14 @@
 // What a step of growth has to do, in the terms that the claims use. None of this is built. It
 // mustn't call the code in fern.stet that it judges, or one slip would change both.
 import ./canvas { Side, Square, is_fair }
-import ./choice { Action }
 import ./fern { Fern, Surroundings, Tip }
 import ./grid { Angle, Heading, Point }
+import ./moves { Move }
 import ./rules { Kind, Rule, Step, steps_per_night }
 import ./wall { Wall }
 
 // `after` is what `before` becomes when both moves take effect, and the ferns then grow.
-pub spec fn is_round(before: Wall, after: Wall, ours: Action?, theirs: Action?) -> Bool {
+pub spec fn is_round(before: Wall, after: Wall, ours: Move?, theirs: Move?) -> Bool {
   opaque
   any moved: Wall {
     moved.is_after(before, ours, theirs) and is_step(moved, after)

@@ -1,8 +1,8 @@
 // These tests run the real main on a simulated machine.
 import server/scenarios { becomes_true, run_command, start_command }
 import ./budding { Bud }
-import ./choice { Choice }
 import ./deck
+import ./moves { PrivateMove }
 import ./nights { Whim }
 import ./wording
 
@@ -27,13 +27,13 @@ test "a seed may be negative, but has to be a number" with scenarios {
 
 test "a whole night ends with the true coverage and winner" (
   seed: u16,
-  moves: [(deck.Move, Whim); 16],
+  intents: [(deck.PrivateCardPlay, Whim); 16],
 ) with scenarios {
   var night = Game(seed, :drowsy), input = ""
-  for (move, whim) in moves {
+  for (private_play, whim) in intents {
     if night.wall.is_alive(:player) or night.wall.fern(:player).buds == 0 {
-      input += "{move.slot + 1} {move.kind.name}\n"
-      _ = night.play(:card(move))
+      input += "{private_play.slot + 1} {private_play.kind.name}\n"
+      _ = night.play(:card(private_play))
     } else {
       bud = whim.bud_among(budding.sites(night.wall, :player)) else panic("the root is free")
       input += "bud {wording.bud_name(bud)}\n"
@@ -69,18 +69,18 @@ test "a whole night ends with the true coverage and winner" (
 fn careless_night(seed: Int, level: Level) -> (Text, List<Text>) {
   var night = Game(seed, level), input = "", plays = List<Text>()
   while not night.wall.is_sunrise() {
-    var move: Choice? = none
+    var private_move: PrivateMove? = none
     if night.wall.is_alive(:player) {
-      move = :card(deck.Move { slot: 0, kind: :needle })
+      private_move = :card(deck.PrivateCardPlay { slot: 0, kind: :needle })
       input += "1 needles\n"
     } else if budding.sites(night.wall, :player).first() is some(at) {
       bud = Bud { at, heading: :north }
-      move = :bud(bud)
+      private_move = :bud(bud)
       input += "bud {wording.bud_name(bud)}\n"
     }
 
-    if night.play(move).computer is some(:card(change)) {
-      plays.push("{wording.edit_name(change)}.")
+    if night.play(private_move).computer is some(:card(play)) {
+      plays.push("{wording.card_play_name(play)}.")
     }
   }
 

@@ -5,7 +5,7 @@ import ./reading {
   our_pinhole, our_strokes, our_warm_strokes, read_marks, squares_marked, their_pinhole,
   their_strokes,
 }
-import ./rules { Edit, steps_per_night }
+import ./rules { CardPlay, steps_per_night }
 
 const midnight: [u8] = embed "../test/midnight.txt"
 
@@ -128,7 +128,10 @@ test "labels letter each row, and number every second column over its squares" (
 
 test "each side's pinholes are in its color" {
   var tent = dusk(7)
-  for side in Side.all { tent.apply(side, Edit { card: :fork(:plume), kind: :stem }) }
+  for side in Side.all {
+    tent.apply(side, CardPlay { card: :fork(:plume), kind: :stem })
+  }
+
   tent.grow_for(16)
   drawn = draw(tent, :color).join("\n")
   expect drawn.contains("\u{1b}[36m* \u{1b}[0m") and drawn.contains("\u{1b}[35m**\u{1b}[0m")

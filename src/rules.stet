@@ -40,7 +40,8 @@ pub table Fork | angles: [Angle] | period: Int {
 
 pub type Card = grow(Growth) | turn(Turn) | fork(Fork)
 
-pub data Edit { card: Card, kind: Kind }
+// A card, and the kind of tip whose rule it edits.
+pub data CardPlay { card: Card, kind: Kind }
 
 // Each part keeps time from the step at which it was set, so that a card takes effect at once.
 pub data Rule {
@@ -112,24 +113,24 @@ spec fn Rule.keeps_rest_of(self, earlier: Rule, card: Card) -> Bool {
 }
 
 // The card, if there is one, is in force in this very step, and no other rule has changed.
-pub spec fn Rulebook.is_edit_of(self, earlier: Rulebook, played: Edit?, step: Step) -> Bool {
+pub spec fn Rulebook.is_edit_of(self, earlier: Rulebook, played: CardPlay?, step: Step) -> Bool {
   every kind: Kind {
-    if played is some(change) and change.kind == kind {
-      @rule(kind).obeys(change.card, step)
-        and @rule(kind).keeps_rest_of(earlier.rule(kind), change.card)
+    if played is some(play) and play.kind == kind {
+      @rule(kind).obeys(play.card, step)
+        and @rule(kind).keeps_rest_of(earlier.rule(kind), play.card)
     } else {
       @rule(kind) == earlier.rule(kind)
     }
   }
 }
 
-pub fn Rulebook.apply(edit self, change: Edit, step: Step) {
-  claim @is_edit_of(old self, change, step)
-  claim @rule(change.kind).obeys(change.card, step)
-  claim every kind: Kind { kind == change.kind or @rule(kind) == (old self).rule(kind) }
+pub fn Rulebook.apply(edit self, play: CardPlay, step: Step) {
+  claim @is_edit_of(old self, play, step)
+  claim @rule(play.kind).obeys(play.card, step)
+  claim every kind: Kind { kind == play.kind or @rule(kind) == (old self).rule(kind) }
 
-  edit rule = @rules[Int(change.kind)]
-  rule = match change.card {
+  edit rule = @rules[Int(play.kind)]
+  rule = match play.card {
     :grow(growth) => Rule { ..rule, growth, growth_from: step }
     :turn(turn) => Rule { ..rule, turn, turn_from: step }
     :fork(fork) => Rule { ..rule, fork, fork_from: step }

@@ -1,7 +1,7 @@
 // The fronds' rule once this card has been played at step 4.
 fn edited(card: Card) -> Rule {
   var book = Rulebook()
-  book.apply(Edit { card, kind: :frond }, 4)
+  book.apply(CardPlay { card, kind: :frond }, 4)
   book.rule(:frond)
 }
 
@@ -20,8 +20,8 @@ expect edited(:fork(:star)).child(:frond) == :needle
 expect edited(:fork(:star)).child(:needle) is none
 expect edited(:fork(:split)).child(:frond) == :frond
 
-test "a card leaves the other kinds alone" (change: Edit, step: Step, other: Kind) {
+test "a card leaves the other kinds alone" (play: CardPlay, step: Step, other: Kind) {
   var book = Rulebook()
-  book.apply(change, step)
-  expect other == change.kind or book.rule(other) == Rulebook().rule(other)
+  book.apply(play, step)
+  expect other == play.kind or book.rule(other) == Rulebook().rule(other)
 }

@@ -1,10 +1,10 @@
 // The blocks of lines that the game prints. None of them ends with a newline.
 import ./budding { Bud, buds_per_night }
 import ./canvas { Side }
-import ./choice { Action }
 import ./deck { Hand }
 import ./game { Round }
 import ./grid { Heading, Point, height, width }
+import ./moves { Move }
 import ./picture { Ink }
 import ./rules { Kind, steps_per_night }
 import ./wall { Wall }
@@ -97,12 +97,12 @@ fn prompt(tent: Wall) -> Text {
   }
 }
 
-pub fn preview(tent: Wall, action: Action, ink: Ink) -> Text {
-  proved require if action is :bud(bud) { budding.is_allowed(tent, :player, bud.at) }
+pub fn preview(tent: Wall, move: Move, ink: Ink) -> Text {
+  proved require if move is :bud(bud) { budding.is_allowed(tent, :player, bud.at) }
 
-  future = tent.forecast(:player, action, preview_steps)
-  premise = match action {
-    :card(change) => "If you played {wording.edit_name(change)}, and no other rule changed,"
+  future = tent.forecast(:player, move, preview_steps)
+  premise = match move {
+    :card(play) => "If you played {wording.card_play_name(play)}, and no other rule changed,"
     :bud(bud) => "If you budded at {wording.bud_name(bud)}, and no rule changed,"
   }
 
@@ -168,13 +168,13 @@ fn habits(tent: Wall, side: Side, kind: Kind) -> Text {
 pub fn plays(round: Round) -> List<Text> {
   var lines = List<Text>()
   match round.player {
-    some(:card(change)) => lines.push("You play {wording.edit_name(change)}.")
+    some(:card(play)) => lines.push("You play {wording.card_play_name(play)}.")
     some(:bud(bud)) => lines.push("You bud at {wording.bud_name(bud)}.")
     none => {}
   }
 
   match round.computer {
-    some(:card(change)) => lines.push("The computer plays {wording.edit_name(change)}.")
+    some(:card(play)) => lines.push("The computer plays {wording.card_play_name(play)}.")
     some(:bud(bud)) => lines.push("The computer buds at {wording.bud_name(bud)}.")
     none => {}
   }

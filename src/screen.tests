@@ -5,7 +5,7 @@ import ./nights { Night, dusk }
 import ./reading {
   check_width, our_pinhole, our_strokes, squares_marked, their_pinhole, their_strokes,
 }
-import ./rules { Edit, Fork, Growth, Rule, Turn }
+import ./rules { CardPlay, Fork, Growth, Rule, Turn }
 
 test coverage {
   1   => "1 square, 0.2% of the wall"
@@ -31,7 +31,10 @@ const endings: List<(Side?, Text)> = [
 test "sunrise names the winner, or a draw" {
   (stunted, ending) = each(endings)
   var tent = dusk(8)
-  if stunted is some(side) { tent.apply(side, Edit { card: :fork(:single), kind: :stem }) }
+  if stunted is some(side) {
+    tent.apply(side, CardPlay { card: :fork(:single), kind: :stem })
+  }
+
   tent.grow_for(16)
 
   lines = sunrise(tent, :plain).lines().map(line => "{line}")
@@ -57,11 +60,11 @@ test "the counts and the verdict at sunrise agree with the picture" (night: Nigh
   expect lines[24].ends_with("The computer wins.") == (ours < theirs)
 }
 
-test "every screen fits in 80 columns" (seed: Int, tent: Wall, hand: Hand, change: Edit) {
+test "every screen fits in 80 columns" (seed: Int, tent: Wall, hand: Hand, play: CardPlay) {
   check_width(welcome(seed))
   check_width(help())
   check_width(turn(tent, hand, :plain))
-  check_width(preview(tent, :card(change), :plain))
+  check_width(preview(tent, :card(play), :plain))
   check_width(sunrise(tent, :plain))
 }
 
@@ -101,7 +104,7 @@ test "the list of buds is short if few squares are allowed" {
   // Both stems run off the wall at once, and leave only their roots.
   var tent = Wall(0, Breath { center: Point { x: 14, y: 8 } })
   for side in Side.all {
-    tent.apply(side, Edit { card: :turn(:curl_left), kind: :stem })
+    tent.apply(side, CardPlay { card: :turn(:curl_left), kind: :stem })
   }
 
   tent.grow_for(15)

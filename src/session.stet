@@ -1,7 +1,7 @@
 // The conversation with the player: a line comes in, and whole lines go out.
-import ./choice { Choice }
 import ./command
 import ./game { Game }
+import ./moves { PrivateMove }
 import ./picture { Ink }
 import ./screen
 
@@ -25,7 +25,8 @@ pub fn Session.answer(edit self, line: Str) -> Text {
   require not @is_over()
 
   // A legal move always takes the night forward, and no other line changes the wall or a deck.
-  claim if command.parse(line) returns :play(move) and move.is_legal(old @night.wall, :player) {
+  claim if command.parse(line) returns :play(private_move)
+      and private_move.is_legal(old @night.wall, :player) {
     @night.wall.step > old @night.wall.step
   } else {
     identical(@night, old @night)
@@ -42,14 +43,15 @@ pub fn Session.answer(edit self, line: Str) -> Text {
   }
 
   request = command.parse(line) catch mistake { return mistake.advice }
-  if request is :play(move) | :preview(move)
-      and move.refusal(@night.wall, :player) is some(reason) {
+  if request is :play(private_move) | :preview(private_move)
+      and private_move.refusal(@night.wall, :player) is some(reason) {
     return reason.advice
   }
 
   match request {
-    :play(move) => @play(move)
-    :preview(move) => screen.preview(@night.wall, move.action_from(@night.player_hand()), @ink)
+    :play(private_move) => @play(private_move)
+    :preview(private_move) =>
+      screen.preview(@night.wall, private_move.revealed(@night.player_hand()), @ink)
     :list_buds => screen.best_buds(@night.wall)
     :look => @look()
     :help => screen.help()
@@ -62,12 +64,12 @@ pub fn Session.quit(edit self) -> Text {
   "You leave the tent before sunrise."
 }
 
-fn Session.play(edit self, move: Choice) -> Text {
+fn Session.play(edit self, private_move: PrivateMove) -> Text {
   require not @is_over()
-  proved require move.is_legal(@night.wall, :player)
+  proved require private_move.is_legal(@night.wall, :player)
   claim @night.wall.step > old @night.wall.step
 
-  var lines = screen.plays(@night.play(move))
+  var lines = screen.plays(@night.play(private_move))
 
   // Nothing can help a fern with neither tips nor buds, so the player isn't asked again.
   if @night.wall.is_out(:player) and not @is_over() {

@@ -2,9 +2,9 @@
 // and share the `pub` helpers below.
 import ./budding { Bud }
 import ./canvas { Side }
-import ./choice { Action }
 import ./computer { Level }
-import ./deck { Move }
+import ./deck { PrivateCardPlay }
+import ./moves { Move }
 import ./reading { check_fit }
 import ./rules { Kind }
 import ./wall { Wall }
@@ -34,7 +34,9 @@ pub fn dense() -> Session {
   after(199, "1s 1n 1s 1s 1s 1n 1n 1s 1n 1f 4f, bud n7 e, 1n 1n 1f")
 }
 
-pub fn typed(move: Move) -> Text { "{move.slot + 1} {move.kind.name}" }
+pub fn typed(private_play: PrivateCardPlay) -> Text {
+  "{private_play.slot + 1} {private_play.kind.name}"
+}
 
 pub fn drawing(tent: Wall) -> Text { picture.draw_labeled(tent, :plain).join("\n") }
 
@@ -43,15 +45,15 @@ pub fn ice(tent: Wall) -> Text {
 }
 
 // This card, or if the player has no tips, a careless bud that runs off the top of the wall.
-fn Session.card_or_bud(self, move: Move) -> Text {
-  if @night.wall.is_alive(:player) { return typed(move) }
+fn Session.card_or_bud(self, private_play: PrivateCardPlay) -> Text {
+  if @night.wall.is_alive(:player) { return typed(private_play) }
   "bud {wording.bud_name(Bud { at: budding.sites(@night.wall, :player)[0], heading: :north })}"
 }
 
-fn announcement(side: Side, played: Action?) -> Text {
+fn announcement(side: Side, played: Move?) -> Text {
   (who, ending) = if side is :player { ("You", "") } else { ("The computer", "s") }
   match played {
-    some(:card(change)) => "{who} play{ending} {wording.edit_name(change)}.\n"
+    some(:card(play)) => "{who} play{ending} {wording.card_play_name(play)}.\n"
     some(:bud(bud)) => "{who} bud{ending} at {wording.bud_name(bud)}.\n"
     none => ""
   }
@@ -122,13 +124,13 @@ test "the prompt offers a bud once the last stem has died" {
 
 test "each reply names every move that was made, and shows where that led" (
   seed: Int,
-  moves: [Move; 16],
+  private_plays: [PrivateCardPlay; 16],
 ) {
   var night = Game(seed, :drowsy), duel = Session(Game(seed, :drowsy))
-  for move in moves {
-    line = duel.card_or_bud(move)
-    :play(chosen) = command.parse(line) else panic("the line is a move")
-    round = night.play(chosen)
+  for private_play in private_plays {
+    line = duel.card_or_bud(private_play)
+    :play(private_move) = command.parse(line) else panic("the line is a move")
+    round = night.play(private_move)
     var told = announcement(:player, round.player) + announcement(:computer, round.computer)
     ours = night.wall.fern(:player)
     if ours.tips.is_empty() and ours.buds == 0 and night.wall.step < 16 {
@@ -151,7 +153,7 @@ test "the player is asked for a move only while they have a tip or a bud" {
     var duel = Session(Game(seed, :drowsy))
     while not duel.is_over() {
       expect duel.night.wall.is_alive(:player) or duel.night.wall.fern(:player).buds > 0
-      line = duel.card_or_bud(Move { slot: 0, kind: :stem })
+      line = duel.card_or_bud(PrivateCardPlay { slot: 0, kind: :stem })
       reply = duel.answer(line)
       expect reply.contains("SUNRISE") == duel.is_over()
       if reply.contains("Your last tip has died") { early_endings += 1 }

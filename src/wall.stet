@@ -2,11 +2,11 @@
 import ./breath { Breath }
 import ./budding { Bud }
 import ./canvas { Canvas, Side, Touch }
-import ./choice { Action }
 import ./fern { Fern, Shoot, Surroundings, Tip }
 import ./grid { Heading, Point, Row }
 import ./growth { Bid }
-import ./rules { Edit, Rulebook, Step, steps_per_night }
+import ./moves { Move }
+import ./rules { CardPlay, Rulebook, Step, steps_per_night }
 
 pub type Wall {
   pub readonly canvas: Canvas,
@@ -102,8 +102,8 @@ pub spec fn Wall.with_rules_of(self, other: Wall) -> Wall {
   }
 }
 
-pub fn Wall.apply(edit self, side: Side, change: Edit) {
-  claim @fern(side).rules.rule(change.kind).obeys(change.card, @step)
+pub fn Wall.apply(edit self, side: Side, play: CardPlay) {
+  claim @fern(side).rules.rule(play.kind).obeys(play.card, @step)
   claim @fern(side.rival()) == (old self).fern(side.rival())
 
   // A card never places ice.
@@ -113,21 +113,21 @@ pub fn Wall.apply(edit self, side: Side, change: Edit) {
   claim identical(self, (old self).with_rules_of(self))
 
   match side {
-    :player => @player.rules.apply(change, @step)
-    :computer => @computer.rules.apply(change, @step)
+    :player => @player.rules.apply(play, @step)
+    :computer => @computer.rules.apply(play, @step)
   }
 }
 
 // This wall is `earlier` once these moves have taken effect, and before anything grows.
-pub spec fn Wall.is_after(self, earlier: Wall, ours: Action?, theirs: Action?) -> Bool {
+pub spec fn Wall.is_after(self, earlier: Wall, ours: Move?, theirs: Move?) -> Bool {
   (@canvas, @breath, @step) == (earlier.canvas, earlier.breath, earlier.step)
-    and choice.has_made(@player, earlier.player, ours, @step)
-    and choice.has_made(@computer, earlier.computer, theirs, @step)
+    and moves.has_made(@player, earlier.player, ours, @step)
+    and moves.has_made(@computer, earlier.computer, theirs, @step)
 }
 
 pub fn Wall.wake(edit self, side: Side, bud: Bud) {
   proved require budding.is_allowed(self, side, bud.at)
-  claim choice.has_made(@fern(side), (old self).fern(side), :bud(bud), @step)
+  claim moves.has_made(@fern(side), (old self).fern(side), :bud(bud), @step)
   claim @fern(side.rival()) == (old self).fern(side.rival())
 
   // A bud places no ice, and changes no square or rule.
@@ -139,11 +139,11 @@ pub fn Wall.wake(edit self, side: Side, bud: Bud) {
   plant.tips.push(Tip { at: bud.at, heading: bud.heading, kind: :stem })
 }
 
-pub fn Wall.perform(edit self, side: Side, action: Action) {
-  proved require if action is :bud(bud) { budding.is_allowed(self, side, bud.at) }
+pub fn Wall.perform(edit self, side: Side, move: Move) {
+  proved require if move is :bud(bud) { budding.is_allowed(self, side, bud.at) }
 
-  match action {
-    :card(change) => @apply(side, change)
+  match move {
+    :card(play) => @apply(side, play)
     :bud(bud) => @wake(side, bud)
   }
 }
@@ -212,22 +212,22 @@ fn Wall.grow_tips(edit self) {
 }
 
 // Makes both sides' moves, and then grows both ferns.
-pub fn Wall.play_round(edit self, ours: Action?, theirs: Action?) {
+pub fn Wall.play_round(edit self, ours: Move?, theirs: Move?) {
   require not @is_sunrise()
   proved require if ours is some(:bud(bud)) { budding.is_allowed(self, :player, bud.at) }
   proved require if theirs is some(:bud(bud)) { budding.is_allowed(self, :computer, bud.at) }
   claim growth.is_round(old self, self, ours, theirs)
   claim @step == old @step + 1 and @breath == old @breath
-  claim @player.rules.is_edit_of(old @player.rules, choice.edit_in(ours), old @step)
-  claim @computer.rules.is_edit_of(old @computer.rules, choice.edit_in(theirs), old @step)
+  claim @player.rules.is_edit_of(old @player.rules, moves.card_play_in(ours), old @step)
+  claim @computer.rules.is_edit_of(old @computer.rules, moves.card_play_in(theirs), old @step)
   claim every side: Side {
     (old self).is_alive(side)
       or not @is_alive(side)
       or @fern(side).buds < (old self).fern(side).buds
   }
 
-  if ours is some(action) { @perform(:player, action) }
-  if theirs is some(action) { @perform(:computer, action) }
+  if ours is some(move) { @perform(:player, move) }
+  if theirs is some(move) { @perform(:computer, move) }
   spec moved = self
   prove moved.is_after(old self, ours, theirs)
   @grow()
@@ -243,11 +243,11 @@ pub fn Wall.grow_for(edit self, steps: Int) {
 }
 
 // The wall as it would be this many steps after one move, if neither side made another.
-pub fn Wall.forecast(self, side: Side, action: Action, steps: Int) -> Wall {
-  proved require if action is :bud(bud) { budding.is_allowed(self, side, bud.at) }
+pub fn Wall.forecast(self, side: Side, move: Move, steps: Int) -> Wall {
+  proved require if move is :bud(bud) { budding.is_allowed(self, side, bud.at) }
 
   var future = copy self
-  future.perform(side, action)
+  future.perform(side, move)
   future.grow_for(steps)
   future
 }

@@ -26,7 +26,7 @@ fn wall_with(ours: [Tip], theirs: [Tip] = []) -> Wall {
 }
 
 fn Wall.play(edit self, card: Card, kind: Kind) {
-  @apply(:player, Edit { card, kind })
+  @apply(:player, CardPlay { card, kind })
   @grow()
 }
 
@@ -182,7 +182,7 @@ fn Wall.model_tips(self, side: Side) -> List<model.Tip> {
 }
 
 // A side buds if it has a whim and a square for it, and otherwise plays the card.
-data Intent { change: Edit, whim: Whim? = none }
+data Intent { play: CardPlay, whim: Whim? = none }
 
 // Each step has the player's intent, and then the computer's.
 fn check_against_model(row: Row, center: Point, night: [[Intent; 2]]) {
@@ -198,8 +198,8 @@ fn check_against_model(row: Row, center: Point, night: [[Intent; 2]]) {
         wall.wake(side, bud)
         plain.bud(side, (bud.at.x, bud.at.y), (bud.heading.dx, bud.heading.dy))
       } else {
-        wall.apply(side, intent.change)
-        plain.play(side, intent.change.card, intent.change.kind)
+        wall.apply(side, intent.play)
+        plain.play(side, intent.play.card, intent.play.kind)
       }
     }
 
@@ -215,7 +215,7 @@ fn check_against_model(row: Row, center: Point, night: [[Intent; 2]]) {
 }
 
 test "a night matches the plain model at every step" (row: Row, center: Point, night: Night) {
-  intents = night.map(((ours, theirs)) => [Intent { change: ours }, Intent { change: theirs }])
+  intents = night.map(((ours, theirs)) => [Intent { play: ours }, Intent { play: theirs }])
   check_against_model(row, center, intents)
 }
 
@@ -237,8 +237,8 @@ test "every living tip that's told to grow does, if its way is clear" (
       for one in wall.fern(side).tips {
         ahead = wall.canvas.opening(one.at, one.heading) else continue
         var told = copy wall
-        told.apply(side, Edit { card: :turn(:straight), kind: one.kind })
-        told.apply(side, Edit { card: :grow(:dash), kind: one.kind })
+        told.apply(side, CardPlay { card: :turn(:straight), kind: one.kind })
+        told.apply(side, CardPlay { card: :grow(:dash), kind: one.kind })
         told.grow()
         expect (told.canvas.at(ahead) is :bare) == warmth.warms(ahead, wall.step)
       }

@@ -1,7 +1,7 @@
 // Cards, buds, rules and times, in the player's words.
 import ./budding { Bud }
 import ./grid { row_letters }
-import ./rules { Card, Edit, Fork, Growth, Rule, Step, Turn, pause_steps }
+import ./rules { Card, CardPlay, Fork, Growth, Rule, Step, Turn, pause_steps }
 
 pub fn card_name(card: Card) -> Text {
   match card {
@@ -48,7 +48,7 @@ fn fork_effect(fork: Fork) -> Text {
 
 fn rhythm(period: Int) -> Text { "now and every {period} steps" }
 
-pub fn edit_name(change: Edit) -> Text { "{card_name(change.card)} on {change.kind.name}s" }
+pub fn card_play_name(play: CardPlay) -> Text { "{card_name(play.card)} on {play.kind.name}s" }
 
 pub fn bud_name(bud: Bud) -> Text {
   "{Char(row_letters[bud.at.y])}{bud.at.x + 1} {bud.heading.initials}"

@@ -1,8 +1,8 @@
 // Trying a card or a bud without playing it.
-import ../deck { Move }
+import ../deck { PrivateCardPlay }
 import ../game { Game }
 import ../reading { mark_at, our_pinhole, squares_marked, their_pinhole }
-import ../rules { Edit }
+import ../rules { CardPlay }
 import ../session { Session, after, drawing, ice, stemless, typed }
 import ../wording
 
@@ -28,12 +28,12 @@ test "trying a bud looks four steps ahead and spends nothing" {
 
 test "a try shows the wall four steps after that card, or at sunrise" (
   seed: Int,
-  turns: [(Move, Move); 16],
+  turns: [(PrivateCardPlay, PrivateCardPlay); 16],
 ) {
   var night = Game(seed, :drowsy)
   for (tried, played) in turns {
     var future = copy night.wall
-    future.apply(:player, Edit { card: night.player_hand()[tried.slot], kind: tried.kind })
+    future.apply(:player, CardPlay { card: night.player_hand()[tried.slot], kind: tried.kind })
     for _ in 0..min(4, 16 - night.wall.step) { future.grow() }
 
     var duel = Session(night)
