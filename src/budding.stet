@@ -14,7 +14,6 @@ pub table Refusal | advice: Str {
   has_stem        | "You still have a stem."
   no_footing      | "A bud needs your own ice, with no tip on it."
   warm            | "The breath is warm there."
-  must_bud        | "You have no tips. Type \"bud\"."
 }
 
 // The rule in the terms that the claims use. It mustn't call the code below, which it judges.

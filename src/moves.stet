@@ -1,5 +1,5 @@
 // A move is what a side does with its step: it plays a card, or buds.
-import ./budding { Bud, Refusal }
+import ./budding { Bud }
 import ./canvas { Side }
 import ./deck { Hand, PrivateCardPlay }
 import ./fern { Fern, Tip }
@@ -11,6 +11,16 @@ pub type Move = card(CardPlay) | bud(Bud)
 
 // A move as a side chooses it, when its card is still just a place in a hidden hand.
 pub type PrivateMove = card(PrivateCardPlay) | bud(Bud)
+
+// A card is refused only when the side must bud.
+pub type Refusal = must_bud | cannot_bud(budding.Refusal)
+
+pub fn Refusal.advice(self) -> Text {
+  match self {
+    :must_bud => `You have no tips. Type "bud".`
+    :cannot_bud(reason) => reason.advice
+  }
+}
 
 pub spec fn PrivateMove.is_legal(self, tent: Wall, side: Side) -> Bool {
   match self {
@@ -24,7 +34,7 @@ pub fn PrivateMove.refusal(self, tent: Wall, side: Side) -> Refusal? {
 
   match self {
     :card(_) => if tent.is_alive(side) { none } else { :must_bud }
-    :bud(bud) => budding.refusal_at(tent, side, bud.at)
+    :bud(bud) => budding.refusal_at(tent, side, bud.at).map(reason => :cannot_bud(reason))
   }
 }
 

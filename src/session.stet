@@ -45,7 +45,7 @@ pub fn Session.answer(edit self, line: Str) -> Text {
   request = command.parse(line) catch mistake { return mistake.advice }
   if request is :play(private_move) | :preview(private_move)
       and private_move.refusal(@night.wall, :player) is some(reason) {
-    return reason.advice
+    return reason.advice()
   }
 
   match request {
