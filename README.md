@@ -129,5 +129,5 @@ gap of two squares or more stays bare, and closing in a `><` or the other fern's
   tested that the counts and the verdict at sunrise agree with the picture.
 - That a reply comes within a second is only tested, on the slowest night that we found at `sharp`.
 - The game's own code is proved never to stop on a bad index or an overflow. It could still stop at one
-  of four checks for things that should never happen (its calls of `panic`), or by running out of
+  of three checks for things that should never happen (its calls of `panic`), or by running out of
   memory or stack. The proofs don't cover the libraries, or say that the search ends.

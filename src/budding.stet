@@ -47,3 +47,16 @@ pub fn sites(tent: Wall, side: Side) -> List<Point> {
 
   grid.points().filter(at => refusal_at(tent, side, at) is none)
 }
+
+// Every bud that this side may wake, by row, then by column, then clockwise from north.
+pub fn allowed_buds(tent: Wall, side: Side) -> List<Bud> {
+  claim every bud: Bud { result.has(bud) == is_allowed(tent, side, bud.at) }
+
+  sites(tent, side).flat_map(buds_at)
+}
+
+fn buds_at(at: Point) -> List<Bud> {
+  claim every bud: Bud { result.has(bud) == (bud.at == at) }
+
+  Heading.all.map(heading => Bud { at, heading })
+}

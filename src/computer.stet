@@ -1,8 +1,8 @@
 // The computer's choice of move. It's given only the wall and its own hand.
-import ./budding { Bud }
+import ./budding
 import ./canvas { Side }
 import ./deck { Hand, PrivateCardPlay, Slot, hand_size }
-import ./grid { Heading, Point }
+import ./grid { Point }
 import ./moves { PrivateMove }
 import ./rules { Kind, steps_per_night }
 import ./wall { Wall }
@@ -59,18 +59,10 @@ fn bud_options(tent: Wall, side: Side, level: Level) -> List<Option> {
     if budding.is_allowed(tent, side, at) { result.size > 0 }
   }
 
-  var options = List<Option>()
-  for at in budding.sites(tent, side) {
-    invariant every option in options { option.private_move.is_legal(tent, side) }
-
-    for heading in Heading.all {
-      bud = Bud { at, heading }
-      future = tent.forecast(side, :bud(bud), level.steps)
-      options.push(Option { private_move: :bud(bud), score: judge(future, side) })
-    }
-  }
-
-  options
+  budding.allowed_buds(tent, side).map(bud => Option {
+    private_move: :bud(bud),
+    score: judge(tent.forecast(side, :bud(bud), level.steps), side),
+  })
 }
 
 fn card_plays(used: [Slot]) -> List<PrivateCardPlay> {

@@ -1,7 +1,8 @@
 import random
 import ./breath { Breath }
+import ./budding { Bud }
 import ./deck { Deck }
-import ./grid { Point }
+import ./grid { Heading, Point }
 import ./rules { CardPlay }
 
 test "it finds an edit that only pays in the third step" {

@@ -1,17 +1,15 @@
 // The blocks of lines that the game prints. None of them ends with a newline.
-import ./budding { Bud, buds_per_night }
+import ./budding { buds_per_night }
 import ./canvas { Side }
 import ./deck { Hand }
 import ./game { Round }
-import ./grid { Heading, Point, height, width }
+import ./grid { height, width }
 import ./moves { Move }
+import ./outlook { Outlook, listed_buds, preview_steps }
 import ./picture { Ink }
 import ./rules { Kind, steps_per_night }
 import ./wall { Wall }
 import ./wording
-
-const preview_steps = 4
-const listed_buds = 5
 
 const legend = """
   Your ice: ── │ / \\ ┼   The computer's: ══ ║ // \\\\ ╬   Neither's: ><
@@ -97,10 +95,7 @@ fn prompt(tent: Wall) -> Text {
   }
 }
 
-pub fn preview(tent: Wall, move: Move, ink: Ink) -> Text {
-  proved require if move is :bud(bud) { budding.is_allowed(tent, :player, bud.at) }
-
-  future = tent.forecast(:player, move, preview_steps)
+pub fn preview(move: Move, future: Wall, ink: Ink) -> Text {
   premise = match move {
     :card(play) => "If you played {wording.card_play_name(play)}, and no other rule changed,"
     :bud(bud) => "If you budded at {wording.bud_name(bud)}, and no rule changed,"
@@ -112,30 +107,8 @@ pub fn preview(tent: Wall, move: Move, ink: Ink) -> Text {
   lines.join("\n")
 }
 
-// A bud, and the counts of ice that trying it would show.
-data Outlook { bud: Bud, ours: Size, theirs: Size }
-
-fn Outlook.lead(self) -> Int { @ours - @theirs }
-
-// Of equal directions, it takes the first clockwise from north.
-fn best_outlook(tent: Wall, at: Point) -> Outlook {
-  proved require budding.is_allowed(tent, :player, at)
-
-  outlooks = Heading.all.map(heading => {
-    bud = Bud { at, heading }
-    ice = tent.forecast(:player, :bud(bud), preview_steps).canvas
-    Outlook { bud, ours: ice.coverage(:player), theirs: ice.coverage(:computer) }
-  })
-
-  outlooks.max_by(one => one.lead()) else panic("there are eight directions")
-}
-
-// The sort is stable, so equal squares stay in order of row and column.
-pub fn best_buds(tent: Wall) -> Text {
-  if budding.refusal(tent, :player) is some(reason) { return reason.advice }
-  var outlooks = budding.sites(tent, :player).map(at => best_outlook(tent, at))
-  outlooks.sort_by(one => -one.lead())
-  lines = outlooks.first_items(listed_buds).map(one => {
+pub fn bud_list(outlooks: [Outlook]) -> Text {
+  lines = outlooks.map(one => {
     "bud {wording.bud_name(one.bud)}: you {one.ours}, the computer {one.theirs}"
   })
 

@@ -64,7 +64,7 @@ test "every screen fits in 80 columns" (seed: Int, tent: Wall, hand: Hand, play:
   check_width(welcome(seed))
   check_width(help())
   check_width(turn(tent, hand, :plain))
-  check_width(preview(tent, :card(play), :plain))
+  check_width(preview(:card(play), outlook.preview(tent, :card(play)), :plain))
   check_width(sunrise(tent, :plain))
 }
 
@@ -98,19 +98,6 @@ test "any two rules fit in 80 columns, each under its heading" {
       expect row.lines().last()?.strip_suffix(theirs)?.size == heading.find('C')
     }
   }
-}
-
-test "the list of buds is short if few squares are allowed" {
-  // Both stems run off the wall at once, and leave only their roots.
-  var tent = Wall(0, Breath { center: Point { x: 14, y: 8 } })
-  for side in Side.all {
-    tent.apply(side, CardPlay { card: :turn(:curl_left), kind: :stem })
-  }
-
-  tent.grow_for(15)
-
-  // With one step left and a turn due, the first direction that leads onto the wall is se.
-  expect best_buds(tent) == "bud a1 se: you 2, the computer 1"
 }
 
 // All that can stop a tip. One sentence of help has to hold both of a row's phrases.

@@ -1,9 +1,11 @@
 // The conversation with the player: a line comes in, and whole lines go out.
-import ./command
+import ./command { Command }
 import ./game { Game }
-import ./moves { PrivateMove }
+import ./moves { PrivateMove, Refusal }
+import ./outlook
 import ./picture { Ink }
 import ./screen
+import ./budding
 
 pub type Session { pub readonly night: Game, ink: Ink, has_quit: Bool = false }
   claim every method { @night.wall.canvas.keeps_ice_of(old @night.wall.canvas) }
@@ -43,19 +45,26 @@ pub fn Session.answer(edit self, line: Str) -> Text {
   }
 
   request = command.parse(line) catch mistake { return mistake.advice }
-  if request is :play(private_move) | :preview(private_move)
-      and private_move.refusal(@night.wall, :player) is some(reason) {
-    return reason.advice()
-  }
+  if @refusal(request) is some(reason) { return reason.advice() }
 
   match request {
     :play(private_move) => @play(private_move)
-    :preview(private_move) =>
-      screen.preview(@night.wall, private_move.revealed(@night.player_hand()), @ink)
-    :list_buds => screen.best_buds(@night.wall)
+    :preview(private_move) => {
+      move = private_move.revealed(@night.player_hand())
+      screen.preview(move, outlook.preview(@night.wall, move), @ink)
+    }
+    :list_buds => screen.bud_list(outlook.best_buds(@night.wall))
     :look => @look()
     :help => screen.help()
     :quit => @quit()
+  }
+}
+
+fn Session.refusal(self, request: Command) -> Refusal? {
+  match request {
+    :play(private_move) | :preview(private_move) => private_move.refusal(@night.wall, :player)
+    :list_buds => budding.refusal(@night.wall, :player).map(reason => :cannot_bud(reason))
+    :look | :help | :quit => none
   }
 }
 

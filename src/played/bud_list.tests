@@ -1,6 +1,13 @@
 // The list that `bud` alone prints.
+import ../breath { Breath }
+import ../canvas { Side }
+import ../grid { Point }
+import ../outlook
 import ../reading { mark_at }
+import ../rules { CardPlay }
+import ../screen
 import ../session { Session, after, dense, stemless }
+import ../wall { Wall }
 
 // The list that a patient player would make, by trying every bud and reading the counts.
 fn listed_by_hand(edit duel: Session) -> List<Text> {
@@ -74,4 +81,17 @@ test "in the last turn the pinholes are still bare, but the list of buds counts 
     bud e11 n: you 192, the computer 185
     bud o5 se: you 192, the computer 185
     """
+}
+
+test "the list of buds is short if few squares are allowed" {
+  // Both stems run off the wall at once, and leave only their roots.
+  var tent = Wall(0, Breath { center: Point { x: 14, y: 8 } })
+  for side in Side.all {
+    tent.apply(side, CardPlay { card: :turn(:curl_left), kind: :stem })
+  }
+
+  tent.grow_for(15)
+
+  // With one step left and a turn due, the first direction that leads onto the wall is se.
+  expect screen.bud_list(outlook.best_buds(tent)) == "bud a1 se: you 2, the computer 1"
 }
