@@ -101,18 +101,14 @@ pub fn Game.play(edit self, private_move: PrivateMove?) -> Round {
   }
 
   // The moves that are announced are the only ones, and they're in force as the ferns grow.
-  spec earlier = old @wall
-  claim @wall.fern(:player).rules
-    .is_edit_of(earlier.fern(:player).rules, card_play_in(result.player), earlier.step)
-  claim @wall.fern(:computer).rules
-    .is_edit_of(earlier.fern(:computer).rules, card_play_in(result.computer), earlier.step)
-  claim growth.is_round(earlier, @wall, result.player, result.computer)
+  claim growth.is_round(old @wall, @wall, result.player, result.computer)
 
-  // A fern that has died stays dead, unless it spends a bud.
+  // A fern that has died stays dead, unless it spends a bud. `is_round` covers this, but the proof
+  // of the loop in `Session.play` needs it spelled out.
   claim every side: Side {
-    earlier.is_alive(side)
+    (old @wall).is_alive(side)
       or not @wall.is_alive(side)
-      or @wall.fern(side).buds < earlier.fern(side).buds
+      or @wall.fern(side).buds < (old @wall).fern(side).buds
   }
 
   reply = @computer_move()

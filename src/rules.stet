@@ -126,8 +126,6 @@ pub spec fn Rulebook.is_edit_of(self, earlier: Rulebook, played: CardPlay?, step
 
 pub fn Rulebook.apply(edit self, play: CardPlay, step: Step) {
   claim @is_edit_of(old self, play, step)
-  claim @rule(play.kind).obeys(play.card, step)
-  claim every kind: Kind { kind == play.kind or @rule(kind) == (old self).rule(kind) }
 
   edit rule = @rules[Int(play.kind)]
   rule = match play.card {

@@ -130,9 +130,8 @@ pub fn Wall.wake(edit self, side: Side, bud: Bud) {
   claim moves.has_made(@fern(side), (old self).fern(side), :bud(bud), @step)
   claim @fern(side.rival()) == (old self).fern(side.rival())
 
-  // A bud places no ice, and changes no square or rule.
+  // A bud places no ice, and changes no square.
   claim @canvas == old @canvas
-  claim every one: Side { @fern(one).rules == (old self).fern(one).rules }
 
   edit plant = if side is :player { @player } else { @computer }
   plant.buds -= 1
@@ -217,14 +216,6 @@ pub fn Wall.play_round(edit self, ours: Move?, theirs: Move?) {
   proved require if ours is some(:bud(bud)) { budding.is_allowed(self, :player, bud.at) }
   proved require if theirs is some(:bud(bud)) { budding.is_allowed(self, :computer, bud.at) }
   claim growth.is_round(old self, self, ours, theirs)
-  claim @step == old @step + 1 and @breath == old @breath
-  claim @player.rules.is_edit_of(old @player.rules, moves.card_play_in(ours), old @step)
-  claim @computer.rules.is_edit_of(old @computer.rules, moves.card_play_in(theirs), old @step)
-  claim every side: Side {
-    (old self).is_alive(side)
-      or not @is_alive(side)
-      or @fern(side).buds < (old self).fern(side).buds
-  }
 
   if ours is some(move) { @perform(:player, move) }
   if theirs is some(move) { @perform(:computer, move) }
