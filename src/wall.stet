@@ -8,6 +8,8 @@ import ./growth { Bid }
 import ./moves { Move }
 import ./rules { CardPlay, Rulebook, Step, steps_per_night }
 
+part proofs/wall
+
 pub type Wall {
   pub readonly canvas: Canvas,
   pub readonly breath: Breath,
@@ -93,15 +95,6 @@ pub fn Wall.leader(self) -> Side? {
   if lead > 0 { :player } else if lead < 0 { :computer } else { none }
 }
 
-// This wall, with both ferns' rules taken from another.
-pub spec fn Wall.with_rules_of(self, other: Wall) -> Wall {
-  Wall {
-    ..self,
-    player: Fern { ..@player, rules: other.player.rules },
-    computer: Fern { ..@computer, rules: other.computer.rules },
-  }
-}
-
 pub fn Wall.apply(edit self, side: Side, play: CardPlay) {
   claim @fern(side).rules.rule(play.kind).obeys(play.card, @step)
   claim @fern(side.rival()) == (old self).fern(side.rival())
@@ -116,13 +109,6 @@ pub fn Wall.apply(edit self, side: Side, play: CardPlay) {
     :player => @player.rules.apply(play, @step)
     :computer => @computer.rules.apply(play, @step)
   }
-}
-
-// This wall is `earlier` once these moves have taken effect, and before anything grows.
-pub spec fn Wall.is_after(self, earlier: Wall, ours: Move?, theirs: Move?) -> Bool {
-  (@canvas, @breath, @step) == (earlier.canvas, earlier.breath, earlier.step)
-    and moves.has_made(@player, earlier.player, ours, @step)
-    and moves.has_made(@computer, earlier.computer, theirs, @step)
 }
 
 pub fn Wall.wake(edit self, side: Side, bud: Bud) {
@@ -147,8 +133,19 @@ pub fn Wall.perform(edit self, side: Side, move: Move) {
   }
 }
 
-fn Wall.shoots(self, side: Side) -> List<Shoot> {
-  @fern(side).shoots(Surroundings { canvas: @canvas, breath: @breath, step: @step })
+// Makes both sides' moves, and then grows both ferns.
+pub fn Wall.play_round(edit self, ours: Move?, theirs: Move?) {
+  require not @is_sunrise()
+  proved require if ours is some(:bud(bud)) { budding.is_allowed(self, :player, bud.at) }
+  proved require if theirs is some(:bud(bud)) { budding.is_allowed(self, :computer, bud.at) }
+  claim growth.is_round(old self, self, ours, theirs)
+
+  if ours is some(move) { @perform(:player, move) }
+  if theirs is some(move) { @perform(:computer, move) }
+  spec moved = self
+  prove moved.is_after(old self, ours, theirs)
+  @grow()
+  prove growth.is_step(moved, self)
 }
 
 // Grows both ferns by one step. The pinholes frost over as part of the last one, so every look
@@ -182,47 +179,21 @@ fn Wall.grow_tips(edit self) {
 
   (ours, theirs) = (@shoots(:player), @shoots(:computer))
   @canvas.freeze(fern.touches(ours), fern.touches(theirs))
-  proof lone_touches_show(
-    old self,
-    :player,
-    ours,
-    fern.touches(ours),
-    fern.touches(theirs),
-    @canvas,
-  )
-  proof lone_touches_show(
-    old self,
-    :computer,
-    theirs,
-    fern.touches(theirs),
-    fern.touches(ours),
-    @canvas,
-  )
   our_tips = fern.survivors(ours, :player, @canvas)
   their_tips = fern.survivors(theirs, :computer, @canvas)
-  proof winners_survive(old self, :player, ours, @canvas, our_tips)
-  proof winners_survive(old self, :computer, theirs, @canvas, their_tips)
 
   // The breath swells or shrinks with the step, before anyone chooses another card.
   @step += 1
   @player.tips = fern.in_the_cold(our_tips, @breath, @step)
   @computer.tips = fern.in_the_cold(their_tips, @breath, @step)
+
+  proof winners_survive(old self, :player, ours, theirs, @canvas, our_tips)
+  proof winners_survive(old self, :computer, theirs, ours, @canvas, their_tips)
   prove growth.has_right_ice(old self, self)
 }
 
-// Makes both sides' moves, and then grows both ferns.
-pub fn Wall.play_round(edit self, ours: Move?, theirs: Move?) {
-  require not @is_sunrise()
-  proved require if ours is some(:bud(bud)) { budding.is_allowed(self, :player, bud.at) }
-  proved require if theirs is some(:bud(bud)) { budding.is_allowed(self, :computer, bud.at) }
-  claim growth.is_round(old self, self, ours, theirs)
-
-  if ours is some(move) { @perform(:player, move) }
-  if theirs is some(move) { @perform(:computer, move) }
-  spec moved = self
-  prove moved.is_after(old self, ours, theirs)
-  @grow()
-  prove growth.is_step(moved, self)
+fn Wall.shoots(self, side: Side) -> List<Shoot> {
+  @fern(side).shoots(Surroundings { canvas: @canvas, breath: @breath, step: @step })
 }
 
 // Grows for this many steps, or until sunrise if that comes first.
@@ -243,64 +214,18 @@ pub fn Wall.forecast(self, side: Side, move: Move, steps: Int) -> Wall {
   future
 }
 
-// A shoot leaves its own line on a square if no other tip arrives there, and only then.
-proof fn lone_touches_show(
-  before: Wall,
-  side: Side,
-  shoots: [Shoot],
-  own: [Touch],
-  others: [Touch],
-  frozen: Canvas,
-) {
-  require frozen.marks_lone_touches(before.canvas, side, own, others)
-  require every shoot in shoots {
-    every touch in shoot.touches { own.has(touch) and before.canvas.at(touch.at) is :bare }
-  }
-
-  require every point: Point {
-    own.count(one => one.at == point) + others.count(one => one.at == point)
-      == growth.crowd(before, point)
-  }
-
-  claim every shoot in shoots {
-    every touch in shoot.touches {
-      (frozen.at(touch.at) == :ice(side, :line(touch.heading)))
-        == (growth.crowd(before, touch.at) <= 1)
-    }
+// This wall, with both ferns' rules taken from another.
+pub spec fn Wall.with_rules_of(self, other: Wall) -> Wall {
+  Wall {
+    ..self,
+    player: Fern { ..@player, rules: other.player.rules },
+    computer: Fern { ..@computer, rules: other.computer.rules },
   }
 }
 
-// The code tells who met whom from the frozen canvas. That agrees with counting the arrivals.
-proof fn winners_survive(before: Wall, side: Side, shoots: [Shoot], frozen: Canvas, living: [Tip]) {
-  require not before.is_sunrise(), frozen.keeps_ice_of(before.canvas)
-  require every shoot in shoots {
-    any tip in before.fern(side).tips { shoot.is_rooted(tip.at) }
-  }
-
-  require fern.are_survivors(living, shoots, side, frozen)
-  require every bid: Bid {
-    fern.has_bid(shoots, bid)
-      == growth.fern_makes(before.fern(side), bid, growth.surroundings(before))
-  }
-
-  require every shoot in shoots {
-    shoot.touches.size <= 2 and every touch in shoot.touches {
-      (frozen.at(touch.at) == :ice(side, :line(touch.heading)))
-        == (growth.crowd(before, touch.at) <= 1)
-    }
-  }
-
-  claim every tip in living { frozen.at(tip.at) is :ice(owner, _) and owner == side }
-  claim every tip in living { tip.age <= before.step + 1 }
-  claim growth.has_right_tips(
-    before,
-    side,
-    fern.in_the_cold(living, before.breath, before.step + 1),
-  )
-
-  prove every shoot in shoots {
-    if shoot.bid() is some(bid) {
-      shoot.has_won(side, frozen) == growth.wins(before, side, bid)
-    }
-  }
+// This wall is `earlier` once these moves have taken effect, and before anything grows.
+pub spec fn Wall.is_after(self, earlier: Wall, ours: Move?, theirs: Move?) -> Bool {
+  (@canvas, @breath, @step) == (earlier.canvas, earlier.breath, earlier.step)
+    and moves.has_made(@player, earlier.player, ours, @step)
+    and moves.has_made(@computer, earlier.computer, theirs, @step)
 }
