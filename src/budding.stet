@@ -19,7 +19,7 @@ pub table Refusal | advice: Str {
 // The rule in the terms that the claims use. It mustn't call the code below, which it judges.
 pub spec fn is_allowed(tent: Wall, side: Side, at: Point) -> Bool {
   tent.fern(side).buds > 0
-    and tent.canvas.is_ice_of(side, at.x, at.y)
+    and tent.canvas.is_ice_of(side, at)
     and not tent.breath.warms(at, tent.step)
     and every tip in tent.fern(side).tips { tip.kind is not :stem and tip.at != at }
 }
@@ -36,7 +36,7 @@ pub fn refusal_at(tent: Wall, side: Side, at: Point) -> Refusal? {
   claim (result is none) == is_allowed(tent, side, at)
 
   if refusal(tent, side) is some(reason) { return reason }
-  is_own_ice = tent.canvas.at(at) is :ice(owner, _) and owner == side
+  is_own_ice = tent.canvas.at(at).belongs_to(side)
   if not is_own_ice or tent.fern(side).tips.any(tip => tip.at == at) { return :no_footing }
   if tent.breath.warms(at, tent.step) { :warm } else { none }
 }

@@ -18,6 +18,8 @@ pub type Shape = line(Heading) | knot | pinhole
 // A seam is a square that both ferns reached at once. It's frozen, but belongs to neither.
 pub type Square = bare | seam | ice(Side, Shape)
 
+pub fn Square.belongs_to(self, side: Side) -> Bool { self is :ice(owner, _) and owner == side }
+
 // One tip's arrival at one square.
 pub data Touch { at: Point, heading: Heading }
 
@@ -79,15 +81,17 @@ fn index(point: Point) -> Int { point.y * width + point.x }
 
 pub fn Canvas.at(self, point: Point) -> Square { @squares[index(point)] }
 
-pub spec fn Canvas.is_ice_of(self, side: Side, x: Int, y: Int) -> Bool {
-  0 <= x < width and 0 <= y < height and @at(Point { x, y }) is :ice(owner, _) and owner == side
+// This is for claims, and `belongs_to` for code. They stay apart, or one slip would change both.
+pub spec fn Canvas.is_ice_of(self, side: Side, at: Point) -> Bool {
+  @at(at) is :ice(owner, _) and owner == side
 }
 
 pub fn Canvas.coverage(self, side: Side) -> Int {
   // Each square of this side's ice counts once, and a seam counts for nobody.
-  claim result == range_list(0, width * height).count(n => @is_ice_of(side, n % width, n / width))
+  claim result == range_list(0, width * height)
+    .count(n => { @is_ice_of(side, Point { x: n % width, y: n / width }) })
 
-  @squares.count(square => square is :ice(owner, _) and owner == side)
+  @squares.count(square => square.belongs_to(side))
 }
 
 pub fn Canvas.pinhole_count(self, side: Side) -> Int {
@@ -154,7 +158,7 @@ fn shape_at(point: Point, touches: [Touch]) -> Shape? {
 pub spec fn Canvas.is_closed_in(self, side: Side, at: Point) -> Bool {
   every neighbor: Point {
     distance = (neighbor.x - at.x).abs() + (neighbor.y - at.y).abs()
-    if distance == 1 { @at(neighbor) is :ice(owner, _) and owner == side }
+    if distance == 1 { @is_ice_of(side, neighbor) }
   }
 }
 
@@ -200,7 +204,7 @@ fn Canvas.enclosing_side(self, point: Point) -> Side? {
 
   Side.all.first_where(side => [Heading.north, :south, :west, :east].all(heading => {
     neighbor = point.next(heading) else return true
-    @at(neighbor) is :ice(owner, _) and owner == side
+    @at(neighbor).belongs_to(side)
   }))
 }
 

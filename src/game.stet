@@ -27,9 +27,7 @@ pub type Game { pub readonly wall: Wall, level: Level, player_deck: Deck, comput
 
 spec fn is_rooted(ice: Canvas, side: Side) -> Bool {
   edge = if side is :player { 0 } else { width - 1 }
-  any at: Point {
-    at.x == edge and ice.at(at) is :ice(owner, _) and owner == side
-  }
+  any at: Point { at.x == edge and ice.is_ice_of(side, at) }
 }
 
 // What each side did. A side with neither tips nor buds does nothing.

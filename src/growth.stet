@@ -1,6 +1,6 @@
 // What a step of growth has to do, in the terms that the claims use. None of this is built. It
 // mustn't call the code in fern.stet that it judges, or one slip would change both.
-import ./canvas { Side, Square, is_fair }
+import ./canvas { Canvas, Side, is_fair }
 import ./fern { Fern, Surroundings, Tip }
 import ./grid { Angle, Heading, Point }
 import ./moves { Move }
@@ -194,9 +194,7 @@ pub proof fn tip_order_is_ignored(before: Wall, after: Wall, shuffled: Wall, oth
   require is_shuffle(before.fern(:player), shuffled.fern(:player))
   require is_shuffle(before.fern(:computer), shuffled.fern(:computer))
 
-  claim every point: Point {
-    has_same_owner(after.canvas.at(point), other.canvas.at(point))
-  }
+  claim every point: Point { has_same_owner(after.canvas, other.canvas, point) }
 
   claim every side: Side {
     every tip in after.fern(side).tips { other.fern(side).tips.has(tip) }
@@ -219,7 +217,7 @@ pub proof fn tip_order_is_ignored(before: Wall, after: Wall, shuffled: Wall, oth
 
 spec fn is_alike(one: Wall, other: Wall) -> Bool {
   one.breath == other.breath
-    and (every point: Point { has_same_owner(one.canvas.at(point), other.canvas.at(point)) })
+    and (every point: Point { has_same_owner(one.canvas, other.canvas, point) })
     and every side: Side {
       every tip in one.fern(side).tips { other.fern(side).tips.has(tip) }
     }
@@ -247,8 +245,8 @@ pub spec fn is_shuffle(one: Fern, other: Fern) -> Bool {
   one.rules == other.rules and is_permutation(one.tips, other.tips)
 }
 
-pub spec fn has_same_owner(one: Square, other: Square) -> Bool {
-  if one is :ice(side, _) { other is :ice(owner, _) and owner == side } else { one == other }
+pub spec fn has_same_owner(one: Canvas, other: Canvas, at: Point) -> Bool {
+  if one.at(at) is :ice(side, _) { other.is_ice_of(side, at) } else { one.at(at) == other.at(at) }
 }
 
 proof fn shuffle_plans_alike(one: Fern, other: Fern, around: Surroundings) {

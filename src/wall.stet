@@ -3,7 +3,7 @@ import ./breath { Breath }
 import ./budding { Bud }
 import ./canvas { Canvas, Side, Touch }
 import ./fern { Fern, Shoot, Surroundings, Tip }
-import ./grid { Heading, Point, Row }
+import ./grid { Heading, Point, Row, height, width }
 import ./growth { Bid }
 import ./moves { Move }
 import ./rules { CardPlay, Rulebook, Step, steps_per_night }
@@ -43,8 +43,8 @@ pub type Wall {
 pub fn Wall.new(root_row: Row, warmth: Breath) -> Wall {
   claim every side: Side { result.fern(side).buds == 2 }
   claim result.canvas.is_unfrosted()
-  claim result.canvas.is_ice_of(:player, 0, root_row)
-  claim result.canvas.is_ice_of(:computer, grid.width - 1, grid.height - 1 - root_row)
+  claim result.canvas.is_ice_of(:player, Point { x: 0, y: root_row })
+  claim result.canvas.is_ice_of(:computer, Point { x: width - 1, y: height - 1 - root_row })
 
   left = Point { x: 0, y: root_row }
   right = left.opposite()

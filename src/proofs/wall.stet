@@ -15,7 +15,7 @@ proof fn winners_survive(
   require frozen.marks_lone_touches(before.canvas, side, fern.touches(own), fern.touches(others))
   require fern.are_survivors(living, own, side, frozen)
 
-  claim every tip in living { frozen.at(tip.at) is :ice(owner, _) and owner == side }
+  claim every tip in living { frozen.is_ice_of(side, tip.at) }
   claim every tip in living { tip.age <= before.step + 1 }
   claim growth.has_right_tips(
     before,
