@@ -9,7 +9,6 @@ import ./wall { Wall }
 
 // `after` is what `before` becomes when both moves take effect, and the ferns then grow.
 pub spec fn is_round(before: Wall, after: Wall, ours: Move?, theirs: Move?) -> Bool {
-  opaque
   any moved: Wall {
     moved.is_after(before, ours, theirs) and is_step(moved, after)
   }
@@ -89,7 +88,8 @@ pub spec fn arrivals_from(tip: Tip, rule: Rule, point: Point, around: Surroundin
   own + forks_into(tip.at, heading, rule.fork.angles, point, around)
 }
 
-// How many of a fern's tips and forks reach this square.
+// How many of a fern's tips and forks reach this square. It's `opaque`, so that the prover looks
+// inside this large sum last. Otherwise the search for `Wall.grow`'s claims on warmth runs out.
 pub spec fn arrivals(plant: Fern, point: Point, around: Surroundings) -> Int {
   opaque
 
@@ -155,7 +155,6 @@ pub spec fn makes(tip: Tip, rule: Rule, bid: Bid, around: Surroundings) -> Bool 
 }
 
 pub spec fn fern_makes(plant: Fern, bid: Bid, around: Surroundings) -> Bool {
-  opaque
   any tip in plant.tips { makes(tip, plant.rules.rule(tip.kind), bid, around) }
 }
 
