@@ -179,6 +179,9 @@ pub spec fn Canvas.is_unfrosted(self) -> Bool {
 }
 
 // A seam or the other fern's ice stays as it is, even if it's closed in.
+//
+// No game closes in a warm square (`game.warmth_is_never_closed_in`), but some other canvas could.
+// This asks about the breath so that `Wall.grow` forms no ice in the warmth, whatever the wall.
 pub fn Canvas.frost_pinholes(edit self, warmth: Breath, step: Step) {
   claim @is_frosted(old self, warmth, step)
 

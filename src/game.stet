@@ -25,6 +25,11 @@ pub type Game { pub readonly wall: Wall, level: Level, player_deck: Deck, comput
   claim is_rooted(@wall.canvas, :player) and is_rooted(@wall.canvas, :computer)
   claim 6 <= @wall.breath.center.x <= 11
 
+  // The breath is at its smallest in step 0, so these squares are warm all night, and never freeze.
+  claim every at: Point {
+    if @wall.breath.warms(at, 0) { @wall.canvas.at(at) is :bare }
+  }
+
 spec fn is_rooted(ice: Canvas, side: Side) -> Bool {
   edge = if side is :player { 0 } else { width - 1 }
   any at: Point { at.x == edge and ice.is_ice_of(side, at) }
@@ -138,6 +143,16 @@ pub proof fn forced_bud_has_a_site(night: Game, side: Side) {
   require not night.wall.is_alive(side), night.wall.fern(side).buds > 0
 
   claim any at: Point { budding.is_allowed(night.wall, side, at) }
+}
+
+// No fern ever closes in a square that's warm in the last step, since each has a neighbor that's
+// warm all night. So `help` needn't say that a pinhole has to be cold.
+pub proof fn warmth_is_never_closed_in(night: Game, side: Side, at: Point) {
+  require night.wall.breath.warms(at, steps_per_night - 1)
+
+  claim not night.wall.canvas.is_closed_in(side, at)
+
+  breath.has_warm_neighbor(night.wall.breath, at)
 }
 
 fn spend(edit cards: Deck, private_move: PrivateMove?) -> Move? {

@@ -167,7 +167,7 @@ pub fn Model.grow(edit self) {
   if @step == 16 { @frost_over() }
 }
 
-// No fern can close a warm square in, since each has a neighbor that's warm all night.
+// This follows `help`, which leaves out the breath. `game.warmth_is_never_closed_in` says why.
 fn Model.frost_over(edit self) {
   var pinholes = Map<(Int, Int), Side>()
   for n in 0..29 * 17 {
