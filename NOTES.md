@@ -25,20 +25,15 @@
 - The two patches of breath stay in place, and swell and shrink every 4 steps. They do so as a step
   ends, and melt no ice.
 - A move is a card or a bud. Both sides choose before either move takes effect. There's no passing.
-- Each side has its own shuffled copy of one 22-card deck, and draws into the place that it played.
+- Each side has its own shuffled copy of one 22-card deck.
 - Both ferns' rules and buds, and each move once it's made, are public.
-- Equal coverage is a draw.
 
 ### Growth
-- A kind has one growth, one turn and one fork. A card replaces one, and restarts its rhythm.
 - A tip turns first, and then grows and forks from the square that it stood on.
-- Stems fork into fronds, fronds into needles, and needles into one square of ice with no tip. A split
-  forks a tip's own kind.
 - A fork begins as one square, and follows its own kind's rule from the next step.
 - A frond grows for 7 steps and a needle for 3, or twice that while stretched.
 - A tip that's overdue when its stretch is replaced obeys the new card, and grows once more.
 - A paused tip doesn't age, but it still turns and forks.
-- Where tips of one fern reach the same square, it's that fern's ice, and can take a bud.
 - A dash touches both of its squares at once. If another tip touches either, it dies, but the other
   square still freezes, even beyond a seam that forms in that step.
 - Tips that cross diagonally in the same step share no square, so both live.

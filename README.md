@@ -1,12 +1,45 @@
 # Frost on the Tent Wall
 
-A growth duel for the terminal. Two ferns of frost spread across a tent overnight, yours from the
-left and the computer's from the right. You never place ice. In each of the night's 16 steps you
-play a card that changes how all your **stems**, **fronds** or **needles** grow, turn or fork. The
-computer does the same, and both ferns grow. A square that both reach at once is a seam (`><`), and
-goes to neither. More ice at sunrise wins.
+This is a game for the terminal, in which you duel the computer at growing frost. Two ferns of frost
+spread across the wall of a tent overnight, yours from the left and the computer's from the right. The
+one that has more ice at sunrise wins, and equal amounts are a draw.
+
+You never place ice yourself. A fern grows at its living tips, which are of three kinds: **stems**,
+**fronds** and **needles**. In each of the night's 16 steps, you play a card that changes how all your
+tips of one kind grow, turn or fork. The computer does the same, and then both ferns grow at once. A
+square that both reach in the same step becomes a **seam**, and goes to neither.
+
+## Playing a night
+Build the game with `stet build`, and start it with `tmp/main`. It shows you the wall and your hand of
+four cards, and waits for a move. Type a card's number and a kind of tip, such as `2 stems` or just
+`2s`, and press Enter. Go on in that way until sunrise, when the game counts the ice and names the
+winner.
+
+### An example
+Start the game with this seed:
+
+    stet build
+    tmp/main --seed 31
+
+Then type these six lines:
+
+    4s
+    3s
+    3s
+    2f
+    2s
+    bud f9 se
+
+The first three play dash, straight and curl left on your stems. The fourth plays dash on your fronds,
+and the fifth plays another curl left on your stems, after which your only stem dies. So the last line
+spends a **bud** in place of a card, to wake a new stem on row f, column 9, heading south-east. The
+game answers it with this turn:
 
 ```text
+You bud at f9 se.
+The computer plays straight on stems.
+
+01:00, step 7 of 16. Ice: you 37, the computer 27.
   +1---3---5---7---9---11--13--15--17--19--21--23--25--27--29+
 a :                                                          : a
 b :                                      ~~~~~~              : b
@@ -19,14 +52,53 @@ h :        / ──/       S↘                              ╬ ════: h
 i :      /   /                                           //  : i
 j :──────────                                    s←════//  \\: j
 k :      \                                           //║     : k
+l :        \ ─────~~~~~                            //  ║     : l
+m :        │ \ ~~~~~~~~~~                        s↙    s↓    : m
+n :        │   \~~~~~~~~~                                    : n
+o :        │   ~~\~~~~~~~                                    : o
+p :              ~~\~~~                                      : p
+q :                  \                                       : q
+  +1---3---5---7---9---11--13--15--17--19--21--23--25--27--29+
+        Your tips                          The computer's
+stems   1 dash, left in 1, feather in 3    6 creep, split in 1
+fronds  2 dash, feather in 1               0 creep, feather in 1
+needles 0 creep                            0 creep
+Your hand                                  Buds: you 1, the computer 2.
+  1  pause       stay in place for 2 steps, then grow one square a step
+  2  star        fork at 45° and 90° to both sides, now and every 5 steps
+  3  feather     fork at 45° to both sides, now and every 4 steps
+  4  split       fork two of their own kind at 45°, now and every 5 steps
+Play a card on a kind ("2 stems"), test it ("try 2 stems"), or type "help".
 ```
 
-## Playing
+### How to read that turn
+The first two lines give the moves that were just made. The title then gives the time, the step that
+you're about to play, and how many squares of ice each side has.
 
-    stet build
-    tmp/main
-    tmp/main --seed 7 --level sharp
+**The picture** shows the wall. Its rows are a to q from the top, its columns are 1 to 29 from the
+left, and each square is two characters wide.
 
+| Yours | The computer's | What it is |
+|-|-|-|
+| `──` `│` `/` `\` | `══` `║` `//` `\\` | This is ice, drawn along the way that it grew. |
+| `┼` | `╬` | This is ice where tips of one fern met each other. |
+| `S` `F` `N` | `s` `f` `n` | This is a living stem, frond or needle, on its own ice. Its arrow shows its heading. |
+
+So `S↘` on h11 is your new stem, `F→` on f10 and `F↓` on g9 are the fronds that it forked, and the six
+tips marked `s` are the computer's stems. The two patches of `~~` are the warm breath of the sleepers,
+where no ice can form. A seam is drawn `><`, though this night has none yet.
+
+**The table of rules** is below the picture. For each side and each kind of tip, it says how many are
+living, and how they grow, turn and fork. Here `1 dash, left in 1, feather in 3` means that you have
+one stem, and that it grows two squares a step, where `creep` would be one. It will turn left one step
+after the coming one, and fork as a feather three steps after the coming one. A turn or a fork that's
+due in the coming step says `now`.
+
+**Your hand** comes last, with each card's number, its name and what it does. Typing `4s` now would
+play split on your stems, and you'd draw a new card into its place. Beside the hand's heading are the
+buds that each side has left.
+
+### What you can type
 | Type | To |
 |-|-|
 | `2 stems` or `2s` | play the second of your four cards on your stems |
@@ -40,7 +112,12 @@ k :      \                                           //║     : k
 
 `--seed` deals the same wall and cards again. `--level` sets how far ahead the computer tests its
 edits: `drowsy` tries one card for 3 steps, `awake` (the default) two cards for 4, and `sharp` three
-for 7. It suits a UTF-8 terminal of 80 by 37, and uses color there unless `NO_COLOR` is set.
+for 7. The game suits a UTF-8 terminal of 80 by 37, and uses color there unless `NO_COLOR` is set.
+
+## The rules
+**How tips grow.** Each kind of tip has one way to grow, one to turn and one to fork. A card replaces
+one of the three, and restarts its rhythm. Stems fork into fronds, fronds into needles, and needles
+into one square of ice with no tip. A split forks a tip's own kind.
 
 **What stops a tip.** A tip dies where it meets any ice, a seam, another tip or fork, the edge or warm
 breath (`~~`), or when the breath swells over it. No tip or fork can grow diagonally between two frozen
@@ -49,11 +126,10 @@ though the square ahead is bare. Fronds and needles also die of age. So guard yo
 only tips that last, and only a split or a bud makes more.
 
 **Buds.** Each side has two a night. When you have no stem, you may spend one to wake a stem on any
-square of your own ice that's cold and has no tip on it. Rows are a to q from the top, columns are 1
-to 29 from the left, and the directions are n, ne, e, se, s, sw, w and nw. The new stem obeys your
-stems' rule in that same step, so it may turn at once, or meet ice and die. With no tips you must
-bud, and once you have neither tips nor buds the night runs on without you. The computer buds under
-the same rules, when it must or when a bud looks better than any of its plans.
+square of your own ice that's cold and has no tip on it. The directions are n, ne, e, se, s, sw, w and
+nw. The new stem obeys your stems' rule in that same step, so it may turn at once, or meet ice and die.
+With no tips you must bud, and once you have neither tips nor buds the night runs on without you. The
+computer buds under the same rules, when it must or when a bud looks better than any of its plans.
 
 **Warm ice.** Breath is drawn as the coming step will find it. Where it covers your ice, the stroke is
 followed by a `~`, as in `│~`, `/~`, `─~`, `\~` and `┼~`, and you can't bud there until it shrinks away.
@@ -68,6 +144,8 @@ gap of two squares or more stays bare, and closing in a `><` or the other fern's
 `try`, the `bud` list and the computer count pinholes only when their look ahead reaches sunrise.
 
 ## What's proved
+`stet prove` proves each of these rules for every seed and every way of playing.
+
 **Growth.** src/growth.stet says what one step has to do, and every step is proved to do it.
 - Ice never changes once it has formed, and nor does a contested square.
 - A bare square freezes if an unblocked tip or fork reaches it, and otherwise only as a pinhole at
@@ -101,8 +179,8 @@ gap of two squares or more stays bare, and closing in a `><` or the other fern's
   with its own hand and at the night's level, and plays the move that it finds.
 
 **Sunrise.**
-- No pinhole frosts over before the last step has grown. Then each bare, cold square that a fern has
-  closed in becomes its ice, and no other square changes.
+- No pinhole frosts over before the last step has grown. Then each bare square that a fern has closed
+  in becomes its ice, and no other square changes. No square that's warm in that step is ever closed in.
 - The rule is the same for both ferns: if they traded all their ice, they'd trade their pinholes.
 - A side's count is the number of squares with its ice, pinholes included, and the higher count wins.
   Its count of pinholes is how many of those squares frosted over.
@@ -113,7 +191,9 @@ gap of two squares or more stays bare, and closing in a `><` or the other fern's
   step, and only then. No other square has one, and at sunrise none does. The rest of each square's
   mark, its color and its place in the picture are only tested.
 
-## Where the proofs stop
+## What's only tested
+`stet test --scripts` runs the tests, which try chosen and random nights, but not every one.
+
 - The proofs take some things as the game gives them: which squares are warm, where each direction
   leads, and each rule's details (how far a tip turns, when and into what it forks, how long it pauses
   and how long it lives). Those are only tested, for growth, buds, pinholes and the picture. So are

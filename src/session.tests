@@ -102,12 +102,13 @@ test "a turn shows both plays, both ferns' rules and the player's hand" {
   expect reply.contains("\n  1  split ")
 }
 
-// README.md shows this turn.
 const whole_turn: [u8] = embed "../test/turn.txt"
+const readme: [u8] = embed "../README.md"
 
-test "a whole turn is printed line for line" {
+test "a whole turn is printed line for line, as README.md shows it" {
   var duel = after(31, "4s 3s 3s 2f 2s")
   expect "{duel.answer("bud f9 se")}\n".bytes == whole_turn
+  expect readme.contains(whole_turn)
 }
 
 test "the table of rules fits the terminal when both ferns are busy" {
