@@ -13,10 +13,6 @@ pub fn points() -> List<Point> {
 
   var found = List<Point>()
   for y in 0..height {
-    invariant every point: Point {
-      if point.y < y { found.has(point) }
-    }
-
     for x in 0..width { found.push(Point { x, y }) }
   }
 

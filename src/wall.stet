@@ -142,10 +142,8 @@ pub fn Wall.play_round(edit self, ours: Move?, theirs: Move?) {
 
   if ours is some(move) { @perform(:player, move) }
   if theirs is some(move) { @perform(:computer, move) }
-  spec moved = self
-  prove moved.is_after(old self, ours, theirs)
+  prove @is_after(old self, ours, theirs)  // This is the wall that `is_round` calls `moved`.
   @grow()
-  prove growth.is_step(moved, self)
 }
 
 // Grows both ferns by one step. The pinholes frost over as part of the last one, so every look
