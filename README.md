@@ -191,6 +191,11 @@ gap of two squares or more stays bare, and closing in a `><` or the other fern's
   step, and only then. No other square has one, and at sunrise none does. The rest of each square's
   mark, its color and its place in the picture are only tested.
 
+**Crashes.**
+- The game's own code is proved never to stop on a bad index or an overflow. It could still stop at one
+  of three checks for things that should never happen (its calls of `panic`), or by running out of
+  memory or stack. The proofs don't cover the libraries, or say that the search ends.
+
 ## What's only tested
 `stet test --scripts` runs the tests, which try chosen and random nights, but not every one.
 
@@ -208,6 +213,3 @@ gap of two squares or more stays bare, and closing in a `><` or the other fern's
   of best buds, the size of each screen, every possible percentage and each verdict. So it's only
   tested that the counts and the verdict at sunrise agree with the picture.
 - That a reply comes within a second is only tested, on the slowest night that we found at `sharp`.
-- The game's own code is proved never to stop on a bad index or an overflow. It could still stop at one
-  of three checks for things that should never happen (its calls of `panic`), or by running out of
-  memory or stack. The proofs don't cover the libraries, or say that the search ends.
