@@ -1,7 +1,7 @@
 // Reads what the player types.
 import ./budding { Bud }
 import ./deck { PrivateCardPlay, Slot }
-import ./grid { Column, Heading, Point, Row, row_letters }
+import ./grid { Column, Heading, Point, row_letters }
 import ./moves { PrivateMove }
 import ./rules { Kind }
 

@@ -1,11 +1,11 @@
 // The conversation with the player: a line comes in, and whole lines go out.
+import ./budding
 import ./command { Command }
 import ./game { Game }
 import ./moves { PrivateMove, Refusal }
 import ./outlook
 import ./picture { Ink }
 import ./screen
-import ./budding
 
 pub type Session { pub readonly night: Game, ink: Ink, has_quit: Bool = false }
   claim every method { @night.wall.canvas.keeps_ice_of(old @night.wall.canvas) }

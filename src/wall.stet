@@ -4,7 +4,7 @@ import ./budding { Bud }
 import ./canvas { Canvas, Side, Touch }
 import ./fern { Fern, Shoot, Surroundings, Tip }
 import ./grid { Heading, Point, Row, height, width }
-import ./growth { Bid }
+import ./growth
 import ./moves { Move }
 import ./rules { CardPlay, Rulebook, Step, steps_per_night }
 

@@ -1,5 +1,5 @@
 // Budding: the player's buds and refusals, and then the computer's buds.
-import ../reading { mark_at, our_pinhole, squares_marked, their_pinhole }
+import ../reading { mark_at }
 import ../rules { Kind }
 import ../session { after, stemless }
 import ../wording
